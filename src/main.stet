@@ -8,10 +8,20 @@ import server/auth
 import server/config
 import server/http
 import server/members
+import server/private_rows
 import server/saved_state
+import ./access
 import ./routes/accounts
 import ./routes/farms
 import ./state { database }
+
+// A farm's rows can only be opened for its people, or by the rules, which send nothing.
+claim never uses private_rows.read_as except [
+  access.viewer_for,
+  access.writer_for,
+  access.redeem_invitation,
+  state.State.rules,
+]
 
 fn add_routes(edit router: http.Router<Text>) {
   accounts.add_routes(edit router)

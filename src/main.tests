@@ -1,10 +1,33 @@
 // These tests run the real server on a simulated network, disk and clock.
-import server/scenarios { TestClient, anonymous, as_user, kill, start }
+import json
+import server/access_test { Customer }
+import server/request_search
+import server/scenarios { TestClient, anonymous, as_user, kill, start, wait }
 
 fn with_server(scenario: fn()) { scenarios.run(main, scenario) }
 
 fn sign_up(name: Str) -> TestClient {
   as_user(name).with_login(anonymous().post("/join", "name={name}&password={name}+password", :form))
+}
+
+// `farm` is the farm's path.
+data Crew { manager: TestClient, operator: TestClient, farm: Text }
+
+// Returns the body with which someone accepts the invitation.
+fn invite(manager: TestClient, farm: Str, role: Str) -> Text {
+  manager.post("{farm}/invitations", json.object().put("role", role).finish()).body
+}
+
+fn hire(manager: TestClient, farm: Str, person: TestClient, role: Str) {
+  expect person.post("{farm}/people", invite(manager, farm, role)).text_at("role") == role
+}
+
+fn start_farm(name: Str) -> Crew {
+  (manager, operator) = (sign_up(name), sign_up("{name}-driver"))
+  created = manager.post("/farms", json.object().put("name", "{name} farm").finish())
+  farm = "/farms/{created.text_at("id")}"
+  hire(manager, farm, operator, "operator")
+  Crew { manager, operator, farm }
 }
 
 test "whoever starts a farm is its manager" with scenarios {
@@ -14,4 +37,64 @@ test "whoever starts a farm is its manager" with scenarios {
     expect ann.post("/farms", `{"name":""}`).status() == 400
     expect ann.post("/farms", `{"name":"Home Farm"}`).text_at("role") == "manager"
   })
+}
+
+test "a manager hires and dismisses, and a farm keeps a manager" with scenarios {
+  with_server(() => {
+    Crew { manager, operator, farm } = start_farm("ann")
+    kill()
+    start([])
+    expect operator.get("/farms").text_at("items.0.role") == "operator"
+    expect operator.post("{farm}/invitations", `{"role":"manager"}`).status() == 403
+
+    people = operator.get("{farm}/people")
+    (boss, driver) = (people.text_at("items.0.id"), people.text_at("items.1.id"))
+    expect operator.delete("{farm}/people/{boss}").status() == 403
+    expect manager.delete("{farm}/people/{boss}").status() == 409
+    expect operator.delete("{farm}/people/{driver}").status() == 204
+    expect operator.get("{farm}/people").status() == 404
+    expect operator.get("/farms").int_at("items.size") == 0
+  })
+}
+
+test "an invitation works once, for a week, and not after someone has left" with scenarios {
+  with_server(() => {
+    Crew { manager, operator, farm } = start_farm("ann")
+    (bo, cy, people) = (sign_up("bo"), sign_up("cy"), "{farm}/people")
+    (used, late) = (invite(manager, farm, "operator"), invite(manager, farm, "operator"))
+    expect bo.post(people, `{"code":"guess"}`).status() == 404
+    expect bo.post(people, used).status() == 201
+    expect cy.post(people, used).status() == 404
+    wait(168h)
+    expect cy.post(people, late).status() == 404
+
+    spare = invite(manager, farm, "manager")
+    expect manager.delete("{people}/{manager.get(people).text_at("items.1.id")}").status() == 204
+    expect operator.post(people, spare).status() == 404
+  })
+}
+
+// Makes one farm for the next two tests, which find each route by themselves. If they can't make a
+// request work, send that route one here.
+fn set_up_customer(name: Str) -> Customer {
+  Crew { manager, operator, farm } = start_farm(name)
+  spare = sign_up("{name}-spare")
+  hire(manager, farm, spare, "manager")
+  spare_path = "{farm}/people/{manager.get("{farm}/people").text_at("items.2.id")}"
+  Customer {
+    people: [manager, operator],
+    leavers: [(spare, manager.new_request("DELETE", spare_path, ""))],
+    refused: [(operator, "POST /farms/:farm/invitations")],
+  }
+}
+
+test "each route keeps farms apart" with scenarios {
+  set_time_limit(10m)
+
+  // An invitation is meant to work for whoever has its code.
+  access_test.run(with_server, set_up_customer, [:shared_input("POST /farms/:farm/people", "code")])
+}
+
+test "no sequence of requests breaks a rule" (seed: request_search.Seed) with scenarios {
+  request_search.run(with_server, seed, set_up_customer)
 }

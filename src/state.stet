@@ -1,8 +1,9 @@
-// The stored data, and the rules that every change to it follows.
+// The stored data.
 import server/private_rows { Private }
 import server/saved_state { Tx }
 import server/store
 import ./farm { Farm }
+import ./rules
 
 // Every row is `Private` to its farm, so handlers can only look inside one through access.stet.
 pub type State {
@@ -11,11 +12,12 @@ pub type State {
 
 pub State is store.Tables
 
-pub data FarmIndexes { founder: store.Index<Text> }
+pub data FarmIndexes { founder: store.Index<Text>, person: store.Index<Text> }
 
 pub FarmIndexes is store.Indexes<Text, Private<Farm>> {
   fn add_keys(edit self, _id: Text, stored: Private<Farm>) {
     @founder.add(stored.read_for_index(@founder).founder)
+    for member, _ in stored.read_for_index(@person).people { @person.add(member) }
   }
 }
 
@@ -25,14 +27,5 @@ pub State is saved_state.Stored {
   keeps_members = true
 
   // This runs after every change, whichever route made it. If a rule is broken, nothing is saved.
-  fn rules(before: State, after: State, edit tx: Tx) {
-    // A new table won't compile until it's listed here.
-    State { farms } = after
-
-    is_own_row = farms.all_changes(before.farms, (id, _, row) => row?.owner == id)
-    tx.guard_rule("a farm's row belongs to it, and is never removed", is_own_row)
-
-    founded = farms.count_by(it => it.founder, tx.user_id)
-    tx.guard_rule("farms per founder", founded <= 20, message: "You can start at most 20 farms.")
-  }
+  fn rules(before: State, after: State, edit tx: Tx) { rules.check_change(before, after, edit tx) }
 }

@@ -1,0 +1,63 @@
+// The rules that every change to the stored data has to pass, whichever route made it. A rule with
+// a message is one that a request may run into, and gets 409. Any other is for the day that a route
+// has a bug, and gets 500.
+import server/private_rows { Private }
+import server/saved_state { Tx }
+import ./farm { Farm, Role }
+import ./state { State }
+
+pub fn check_change(before: State, after: State, edit tx: Tx) {
+  State { farms: _ } = after  // A new table won't compile until it's listed here.
+  check_farms(before, after, edit tx)
+}
+
+// The rules have to read every farm's rows.
+fn contents<T>(stored: Private<T>) -> read T {
+  stored.read(private_rows.read_as(stored.owner)) else panic("a row's owner can read it")
+}
+
+fn role_on(state: State, farm_id: Str, member: Str) -> Role? {
+  stored = try state.farms.get(farm_id)
+  contents(stored).people.get(member)
+}
+
+fn is_joining(was: Farm, now: Farm, tx: Tx) -> Bool {
+  was.invitations.any((code_hash, _) => {
+    var joined = copy was
+    joined.admit(tx.user_id, code_hash, tx.now) is not none and joined == now
+  })
+}
+
+fn check_farms(before: State, after: State, edit tx: Tx) {
+  is_own_row = after.farms.all_changes(before.farms, (id, _, row) => row?.owner == id)
+  tx.guard_rule("a farm's row belongs to it, and is never removed", is_own_row)
+
+  by_manager = after.farms.all_changes(before.farms, (id, old_row, new_row) => {
+    (some(was), some(now)) = (old_row, new_row) else return true
+    is_leaving =
+      contents(was).people.has(tx.user_id) and contents(now) == contents(was).without(tx.user_id)
+    role_on(before, id, tx.user_id) is some(:manager)
+      or is_leaving
+      or is_joining(contents(was), contents(now), tx)
+  })
+
+  tx.guard_rule("others than a manager only join a farm by invitation, or leave it", by_manager)
+
+  has_manager =
+    after.farms.all_new_values(before.farms, row => contents(row).has_manager(), it => it)
+  tx.guard_rule("a farm has a manager", has_manager, message: "A farm has to keep a manager.")
+
+  has_room = after.farms.all_new_values(
+    before.farms,
+    row => contents(row).people.size + contents(row).invitations.size,
+    places => places <= 500,
+  )
+  tx.guard_rule(
+    "people per farm",
+    has_room,
+    message: "A farm can have at most 500 people and invitations.",
+  )
+
+  founded = after.farms.count_by(it => it.founder, tx.user_id)
+  tx.guard_rule("farms per founder", founded <= 20, message: "You can start at most 20 farms.")
+}

@@ -1,0 +1,66 @@
+// These tests break each rule on purpose. The routes never do, so nothing else
+// would notice if a rule were weakened or removed.
+
+// Returns the name or the message of the rule that `user_id` breaks by this edit, or "" if none.
+fn broken_rule(before: State, user_id: Str, make_edit: fn(edit State)) -> Text {
+  var after = copy before, tx = saved_state.fake_tx(user_id, Moment.epoch())
+  make_edit(edit after)
+  saved_state.run_rules(before, after, edit tx)
+  if tx.broken_rule is some(rule) { "{rule.text()}" } else { "" }
+}
+
+fn add_farm(edit state: State, id: Str, founder: Str) {
+  state.farms.put(id, Private(id, Farm("Home Farm", founder)))
+}
+
+test "a farm's row belongs to it" {
+  misfiled = Private("other", Farm("Home Farm", "ann"))
+  expect broken_rule(State {}, "ann", state => state.farms.put("home", misfiled))
+    == "a farm's row belongs to it, and is never removed"
+}
+
+test "a member can start 20 farms" {
+  expect broken_rule(
+    State {},
+    "ann",
+    state => for i in 0..20 { add_farm(edit state, "{i}", "ann") },
+  ) == ""
+  expect broken_rule(
+    State {},
+    "ann",
+    state => for i in 0..21 { add_farm(edit state, "{i}", "ann") },
+  ) == "You can start at most 20 farms."
+}
+
+// Ann manages the farm "home", and Otto is its operator.
+fn staffed_farm() -> State {
+  var state = State {}
+  add_farm(edit state, "home", "ann")
+  set_role(edit state, "otto", :operator)
+  state
+}
+
+fn set_role(edit state: State, member: Str, role: Role?) {
+  stored = state.farms.get("home") else panic("there's a farm")
+  var farm = contents(stored).without(member)
+  if role is some(given) { farm.people[member] = given }
+  state.farms.put("home", Private("home", farm))
+}
+
+test "others than a manager only join a farm by invitation, or leave it" {
+  (start, rule) =
+    (staffed_farm(), "others than a manager only join a farm by invitation, or leave it")
+  expect broken_rule(start, "ann", state => set_role(edit state, "otto", :manager)) == ""
+  expect broken_rule(start, "otto", state => set_role(edit state, "otto", none)) == ""
+  expect broken_rule(start, "otto", state => set_role(edit state, "otto", :manager)) == rule
+  expect broken_rule(start, "eve", state => set_role(edit state, "eve", :operator)) == rule
+  expect broken_rule(start, "eve", state => set_role(edit state, "otto", none)) == rule
+}
+
+test "a farm has at most 500 people" {
+  expect broken_rule(
+    staffed_farm(),
+    "ann",
+    state => for i in 0..499 { set_role(edit state, "{i}", :operator) },
+  ) == "A farm can have at most 500 people and invitations."
+}
