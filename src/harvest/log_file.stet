@@ -1,0 +1,51 @@
+// Reads a combine's log, which is a CSV file with a row for each second.
+import csv
+import error
+
+// Over a day at one reading a second.
+pub const max_readings = 100_000
+
+pub type Latitude = F64 where -90.0 <= it <= 90.0
+pub type Longitude = F64 where -180.0 <= it <= 180.0
+
+// In kilograms a second. The largest combines reach about 50.
+pub type Flow = F64 where 0.0 <= it <= 1000.0
+
+// Where the combine was, and what its sensor read at the same moment.
+pub data Sample { time: Moment, latitude: Latitude, longitude: Longitude, flow_kg_s: Flow }
+Sample is csv.Csv
+
+pub fn Sample.second(self) -> Int { @time.seconds() }
+
+// Returns at least one sample, and each is in a later second than the one before. A file with any
+// bad row is refused whole, so that no reading is dropped without a word.
+pub fn parse(bytes: [u8]) -> List<Sample> {
+  text = bytes.utf8() else fail refusal("the log isn't UTF-8 text")
+  samples = read_rows(text) catch e {
+    match e {
+      csv.ParseError(problem) => fail error.with_code(problem.error(), "bad_log")
+      csv.RecordError(problem) => fail error.with_code(problem.error(), "bad_log")
+      error.Error(refused) => fail refused
+    }
+  }
+
+  if samples.is_empty() { fail refusal("the log has no readings") }
+  samples
+}
+
+fn read_rows(text: Str) -> List<Sample> {
+  var rows = csv.named_reader(text, ',', max_cells: 1000), samples = List<Sample>()
+  while rows.next() {
+    if samples.size == max_readings { fail refusal("a log has at most {max_readings} readings") }
+    sample = rows.decode<Sample>(csv.RecordOptions { trim_cells: true })
+    if samples.last() is some(previous) and sample.second() <= previous.second() {
+      fail refusal("line {rows.line} isn't in a later second than the line before")
+    }
+
+    samples.push(sample)
+  }
+
+  samples
+}
+
+fn refusal(take why: error.Sentence) -> error.Error { error.bad_request(why, code: "bad_log") }
