@@ -1,0 +1,66 @@
+// A simulated combine, which writes the log that a real one would.
+import ./log_file { Flow, Latitude, Longitude, Sample }
+import ./plane { Plane, Point }
+
+pub const width_m = 8.0
+pub const delay_s = 10
+
+pub fn field() -> Plane { Plane(52.0, 1.0) }
+
+// `bearing` is in degrees clockwise from north. `cut_kg` is what was cut in each second.
+pub type Combine {
+  pub at: Point,
+  pub bearing: F64 = 0.0,
+  pub start_second: Int = 0,
+  pub speed_m_s: F64 = 2.0,
+  pub path: List<Point> = [],
+  pub cut_kg: List<F64> = [],
+}
+
+pub fn Combine.new(east: F64, north: F64) -> Combine {
+  var combine = Combine { at: Point { east, north } }
+  combine.log(0.0)
+  combine
+}
+
+fn Combine.log(edit self, kg: F64) {
+  @path.push(@at)
+  @cut_kg.push(kg)
+}
+
+fn Combine.move(edit self, metres: F64) {
+  @at.east += metres * @bearing.to_radians().sin()
+  @at.north += metres * @bearing.to_radians().cos()
+}
+
+// Drives straight on, through a crop of `kg_per_m2`.
+pub fn Combine.cut(edit self, seconds: Int, kg_per_m2: F64) {
+  for _ in 0..seconds {
+    @move(@speed_m_s)
+    @log(@speed_m_s * width_m * kg_per_m2)
+  }
+}
+
+// Takes six seconds to come round beside the last pass, with some grain still trickling in. `side`
+// is 1 for the right and -1 for the left.
+pub fn Combine.turn(edit self, side: F64) {
+  for _ in 0..6 {
+    @bearing += 15.0 * side
+    @move(width_m * F64(15).to_radians().sin())
+    @bearing += 15.0 * side
+    @log(2.0)
+  }
+}
+
+// The log runs on until the last grain has reached the sensor.
+pub fn Combine.samples(self) -> List<Sample> {
+  List.filled_by(@path.size + delay_s, i => {
+    (latitude, longitude) = field().degrees_of(@path[min(i, @path.size - 1)])
+    Sample {
+      time: Moment.from_seconds(1_785_000_000 + @start_second + i),
+      latitude,
+      longitude,
+      flow_kg_s: if i < delay_s { 0.0 } else { @cut_kg[i - delay_s] },
+    }
+  })
+}
