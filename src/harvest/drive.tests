@@ -1,4 +1,5 @@
 // A simulated combine, which writes the log that a real one would.
+import ./cleaning { Run }
 import ./log_file { Flow, Latitude, Longitude, Sample }
 import ./plane { Plane, Point }
 
@@ -63,4 +64,33 @@ pub fn Combine.samples(self) -> List<Sample> {
       flow_kg_s: if i < delay_s { 0.0 } else { @cut_kg[i - delay_s] },
     }
   })
+}
+
+pub fn Combine.run(self) -> Run { Run { samples: @samples(), width: width_m, delay: delay_s } }
+
+// Drives 100 m north from this point, through a crop of `kg_per_m2`.
+pub fn one_pass(east: F64, start_second: Int, kg_per_m2: F64) -> Combine {
+  var combine = Combine(east, 0.0)
+  combine.start_second = start_second
+  combine.cut(50, kg_per_m2)
+  combine
+}
+
+pub type Move = ahead(tenths_kg_per_m2: u8) | left | right | veer(i8) | speed(u8) | jump(i8)
+
+// Drives anyhow, for tests with generated inputs.
+pub fn wander(moves: [Move]) -> Combine {
+  var combine = Combine(0.0, 0.0)
+  for move in moves {
+    match move {
+      :ahead(tenths) => combine.cut(12, F64(tenths % 30) / 10.0)
+      :left => combine.turn(-1.0)
+      :right => combine.turn(1.0)
+      :veer(degrees) => combine.bearing += F64(degrees)
+      :speed(tenths) => combine.speed_m_s = F64(tenths) / 10.0
+      :jump(metres) => combine.at.east += F64(metres)
+    }
+  }
+
+  combine
 }

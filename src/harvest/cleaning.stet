@@ -1,0 +1,183 @@
+// Separates the passes in a field's logs, finds the overlaps, and judges every reading.
+import ./ground { Ground, WidthM }
+import ./log_file { Flow, Sample }
+import ./plane { Plane }
+import ./track { DelaySeconds, Step }
+
+// Why a reading is discarded. If several fit, it's given the first.
+pub table Reason | explanation: Str {
+  off_field      | "It's more than 5 km from the field's origin."
+  track_break    | "The log starts here, or the position was lost or jumped."
+  turn           | "The combine was turning."
+  overlap        | "Too much of this ground had already been cut."
+  flow_missing   | "The log lacks the second in which this grain reached the sensor."
+  no_grain       | "No grain was flowing."
+  pass_start     | "The combine was still filling at the start of a pass."
+  pass_end       | "The combine was emptying at the end of a pass."
+  too_slow       | "The combine was stopped or crawling."
+  too_fast       | "The combine was going too fast to be cutting."
+  outlier        | "The yield is too far from the batch's median."
+}
+
+pub type Degrees = F64 where 0.0 <= it <= 180.0
+pub type OverlapPercent = Int where 0 <= it <= 100
+pub type TrimSeconds = Int where 0 <= it <= 60
+pub type Speed = F64 where 0.0 <= it <= 15.0
+pub type Factor = F64 where 1.0 <= it <= 1000.0
+
+pub data Filters {
+  max_turn_degrees: Degrees = 20.0,
+  max_overlap_percent: OverlapPercent = 50,
+  min_flow_kg_s: Flow = 0.1,
+  pass_start_s: TrimSeconds = 3,
+  pass_end_s: TrimSeconds = 2,
+  min_speed_m_s: Speed = 0.5,
+  max_speed_m_s: Speed = 4.0,
+  outlier_factor: Factor = 3.0,
+}
+
+// One machine's log. `restored` has the numbers of readings, which count from 1.
+pub data Run {
+  samples: List<Sample>,
+  width: WidthM,
+  delay: DelaySeconds,
+  restored: Set<Int> = Set(),
+}
+
+pub data Reading {
+  run: Int,
+  number: Int,
+  step: Step,
+  width: WidthM,
+  is_restored: Bool,
+  pass: Int? = none,  // counted from 1 in each log, and none unless the combine was cutting
+  overlap_percent: F64 = 0.0,
+  reason: Reason? = none,
+}
+
+pub type Status = kept | discarded | restored
+
+pub fn Reading.status(self) -> Status {
+  // A discarded reading names its reason, and one that was restored is never discarded.
+  claim (result is :discarded) == (@reason is not none and not @is_restored)
+
+  if @reason is none { :kept } else if @is_restored { :restored } else { :discarded }
+}
+
+pub fn Reading.is_used(self) -> Bool { @status() is not :discarded }
+
+// The ground that this reading's grain grew on, which leaves out what was already cut. If it's all
+// stubble, the grain is put down to the whole swath. It's at least the patch that the combine is
+// on.
+pub fn Reading.area_m2(self) -> F64 {
+  standing = if @overlap_percent < 100.0 { 1.0 - @overlap_percent / 100.0 } else { 1.0 }
+  max(@step.metres() * @width * standing, 1.0)
+}
+
+pub fn Reading.kg_per_m2(self) -> F64? { @step.grain_kg().map(kg => kg / @area_m2()) }
+
+// Returns a reading for each sample, run by run. Restoring one never changes another's reason.
+pub fn clean(runs: [Run], field: Plane, filters: Filters) -> List<Reading> {
+  var readings = List<Reading>()
+  for at, run in runs { readings.append(separate_passes(at, run, field, filters)) }
+  measure_overlap(edit readings, runs.size)
+  apply_filters(edit readings, filters)
+  mark_outliers(edit readings, filters.outlier_factor)
+  readings
+}
+
+// Returns the reason, if there is one, why the header can't have been in the crop.
+fn out_of_work(step: Step, filters: Filters) -> Reason? {
+  if step.to.at.length() > plane.reach_m { return :off_field }
+  if step.from is none { return :track_break }
+  if step.turn_degrees > filters.max_turn_degrees { return :turn }
+  none
+}
+
+// A pass is an unbroken stretch of cutting. A missing flow neither starts one nor ends one.
+fn separate_passes(at: Int, run: Run, field: Plane, filters: Filters) -> List<Reading> {
+  var readings = List<Reading>(), passes = 0, was_cutting = false
+  for index, step in track.follow(run.samples, field, run.delay) {
+    reason = out_of_work(step, filters)
+    has_grain = step.flow_kg_s.map(flow => flow >= filters.min_flow_kg_s) else was_cutting
+    is_cutting = reason is none and has_grain
+    if is_cutting and not was_cutting { passes += 1 }
+    was_cutting = is_cutting
+    readings.push(Reading {
+      run: at,
+      number: index + 1,
+      step,
+      width: run.width,
+      is_restored: run.restored.has(index + 1),
+      pass: if is_cutting { passes } else { none },
+      reason,
+    })
+  }
+
+  readings
+}
+
+// Replays all the machines together by the clock, so ground belongs to whichever reached it first.
+fn measure_overlap(edit readings: [Reading], run_count: Int) {
+  var by_time = List.filled_by(readings.size, at => at)
+  by_time.sort_by_int(at => readings[at].step.second)
+
+  var stubble = Ground(32), latest = List.filled(run_count, 0.0)
+  for at in by_time {
+    edit reading = readings[at]
+    if reading.reason is not none { continue }
+    patches = ground.swept_by(reading.step, reading.width)
+
+    // A step too short to reach the centre of any patch overlaps as the one before it did.
+    if not patches.is_empty() {
+      latest[reading.run] =
+        F64(100 * patches.count(patch => stubble.is_cut(patch))) / F64(patches.size)
+    }
+
+    reading.overlap_percent = latest[reading.run]
+    if reading.pass is not none {
+      for patch in patches { stubble.cut(patch) }
+    }
+  }
+}
+
+fn apply_filters(edit readings: [Reading], filters: Filters) {
+  var start = 0
+  for end in 1..=readings.size {
+    first = (readings[start].run, readings[start].pass)
+    if end < readings.size and (readings[end].run, readings[end].pass) == first { continue }
+    (began, ended) = (readings[start].step.second, readings[end - 1].step.second)
+    for edit reading in readings[start..end] {
+      second = reading.step.second
+      reading.reason =
+        reading.reason else fault_of(reading, second - began, ended - second, filters)
+    }
+
+    start = end
+  }
+}
+
+// The seconds are those since the reading's pass began, and until it ends.
+fn fault_of(reading: Reading, seconds_in: Int, seconds_left: Int, filters: Filters) -> Reason? {
+  if reading.overlap_percent > F64(filters.max_overlap_percent) { return :overlap }
+  if reading.step.flow_kg_s is none { return :flow_missing }
+  if reading.pass is none { return :no_grain }
+  if seconds_in < filters.pass_start_s { return :pass_start }
+  if seconds_left < filters.pass_end_s { return :pass_end }
+  if reading.step.speed_m_s() < filters.min_speed_m_s { return :too_slow }
+  if reading.step.speed_m_s() > filters.max_speed_m_s { return :too_fast }
+  none
+}
+
+// The median is of the readings that every other filter let through.
+fn mark_outliers(edit readings: [Reading], factor: Factor) {
+  var yields =
+    readings.filter_map(reading => if reading.reason is none { reading.kg_per_m2() } else { none })
+  yields.sort()
+  median = yields.get(yields.size / 2) else return
+  for edit reading in readings {
+    if reading.reason is none and reading.kg_per_m2() is some(found) {
+      if found > median * factor or found * factor < median { reading.reason = :outlier }
+    }
+  }
+}
