@@ -1,0 +1,123 @@
+// Turns cleaned readings into a grid of yields that adds up to the weighed grain.
+import ./cleaning { Reading }
+import ./ground { CellSize, Ground, Square }
+
+// The most land that a grid's cells may span, cut or not. It bounds the memory that a grid takes.
+pub const max_hectares = 2000
+
+type Kilograms = Decimal(0)
+
+// `area_m2` is the part of the square that was cut. An estimated cell has no used reading in it.
+pub data Cell { square: Square, area_m2: Int, is_estimated: Bool, kg: Int = 0 }
+
+// Only this module can make one. Its cells go row by row, from the south-west.
+pub type Grid { pub readonly cell_size: CellSize, pub readonly cells: List<Cell> }
+
+pub fn Grid.total_kg(self) -> Int { @cells.sum(cell => cell.kg) }
+pub fn Grid.area_m2(self) -> Int { @cells.sum(cell => cell.area_m2) }
+
+pub type Refusal = no_grain | too_large
+
+// The grain that used readings measured, and the ground that it grew on.
+data Tally { kg: F64 = 0.0, m2: F64 = 0.0 }
+
+fn Tally.add(edit self, other: Tally) {
+  @kg += other.kg
+  @m2 += other.m2
+}
+
+// What the logs say of the field, before it's scaled.
+pub type Survey { pub readonly ground: Ground, tallies: Map<Square, Tally>, whole: Tally }
+
+// Ground is harvested if a combine was cutting there, whether or not its reading was good, since
+// that grain went over the scale too. Only the readings that are used say how much grew there.
+pub fn survey(readings: [Reading], cell_size: CellSize) -> Survey {
+  var found = Survey { ground: Ground(cell_size), tallies: Map(), whole: Tally {} }
+  for reading in readings {
+    if reading.pass is none and not reading.is_used() { continue }
+    var patches = ground.swept_by(reading.step, reading.width)
+    if reading.is_used() and patches.is_empty() {
+      patches.push(ground.patch_at(reading.step.to.at))
+    }
+
+    for patch in patches { found.ground.cut(patch) }
+    if found.ground.squares.size * cell_size * cell_size > max_hectares * 10_000 {
+      fail Refusal.too_large
+    }
+
+    if reading.is_used() and reading.step.grain_kg() is some(kg) {
+      found.whole.add(Tally { kg, m2: reading.area_m2() })
+      part = Tally { kg: kg / F64(patches.size), m2: reading.area_m2() / F64(patches.size) }
+      for patch in patches {
+        found.tallies.get_or_insert(found.ground.square_of(patch), Tally {}).add(part)
+      }
+    }
+  }
+
+  found
+}
+
+// The cell's grain by the sensors. Ground that no used reading measured is given the yield of the
+// nine cells around it, or the whole field's if they measured less ground than that. So a single
+// odd reading is never multiplied up to fill a cell.
+fn Survey.sensed_kg(self, cell: Cell) -> F64 {
+  own = @tallies.get(cell.square) else Tally {}
+  unmeasured = F64(cell.area_m2) - own.m2
+  if unmeasured <= 0.0 { return own.kg * F64(cell.area_m2) / own.m2 }
+
+  var nearby = Tally {}
+  for row in cell.square.row - 1..=cell.square.row + 1 {
+    for column in cell.square.column - 1..=cell.square.column + 1 {
+      if @tallies.get(Square { row, column }) is some(tally) { nearby.add(tally) }
+    }
+  }
+
+  guide = if nearby.m2 >= unmeasured { nearby } else { @whole }
+  own.kg + unmeasured * guide.kg / guide.m2
+}
+
+fn Survey.cells(self) -> List<Cell> {
+  claim result.sum(cell => cell.area_m2) == @ground.area_m2()
+  claim every cell in result { 0 <= cell.area_m2 <= @ground.size * @ground.size }
+  claim has_no_repeats(result)
+
+  var cells = @ground.squares.map((square, flags) => {
+    Cell { square, area_m2: flags.count(is_set => is_set), is_estimated: not @tallies.has(square) }
+  })
+
+  cells.sort_by(cell => cell.square)
+  cells
+}
+
+spec fn has_no_repeats(cells: [Cell]) -> Bool {
+  every i in 0..cells.size {
+    every j in 0..i { cells[i].square != cells[j].square }
+  }
+}
+
+// Shares `total_kg` among the cells, in proportion to what the sensors found in each.
+pub fn Survey.scaled_to(self, total_kg: Size) -> Grid {
+  claim if succeeds { result.cells.sum(cell => cell.kg) == total_kg }
+  claim if succeeds {
+    every cell in result.cells { cell.kg >= 0 }
+  }
+
+  // No square is listed twice or counts for more than its size, and together they're the cut
+  // ground.
+  claim if succeeds { has_no_repeats(result.cells) }
+  claim if succeeds {
+    every cell in result.cells { cell.area_m2 <= result.cell_size * result.cell_size }
+  }
+
+  claim if succeeds { result.cells.sum(cell => cell.area_m2) == @ground.area_m2() }
+
+  if @tallies.is_empty() { fail Refusal.no_grain }
+  cells = @cells()
+  grams =
+    cells.map(cell => (@sensed_kg(cell) * 1000.0).round().to_int() else panic("flows are bounded"))
+  shares = Kilograms.units(total_kg).split_by_weights(grams) else fail Refusal.no_grain
+  Grid {
+    cell_size: @ground.size,
+    cells: List.filled_by(cells.size, at => Cell { ..cells[at], kg: shares[at].units }),
+  }
+}

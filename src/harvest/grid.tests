@@ -1,0 +1,109 @@
+import ./cleaning { Filters, Run }
+import ./drive { Combine, one_pass }
+import ./plane
+
+fn grid_of(runs: [Run], cell_size: CellSize, total_kg: Size) -> Grid {
+  survey(cleaning.clean(runs, drive.field(), Filters {}), cell_size).scaled_to(total_kg)
+}
+
+fn Grid.column(self, column: Int) -> List<Int> {
+  @cells.filter(cell => cell.square.column == column).map(cell => cell.kg)
+}
+
+test "an even crop gives even cells, even where its readings were discarded" {
+  var combine = one_pass(4.0, 0, 1.0)
+  for at in 18..33 { combine.cut_kg[at] = 160.0 }
+  grid = grid_of([combine.run()], 10, 1000)
+  expect grid.column(0) == List.filled(10, 100)
+  expect grid.cells.all(cell => cell.area_m2 == 80)
+  expect grid.cells.filter(cell => cell.is_estimated).map(cell => cell.square.row) == [4, 5]
+}
+
+test "cells keep the proportions that were measured, in whole kilograms" {
+  runs = [one_pass(4.0, 0, 1.0).run(), one_pass(24.0, 0, 2.0).run()]
+  grid = grid_of(runs, 10, 3001)
+  expect grid.column(0) == List.filled(10, 100)
+  expect grid.column(2) == [201] + List.filled(9, 200)
+}
+
+test "more machines over the same ground add no area and move no grain" {
+  first = one_pass(4.0, 0, 1.0).run()
+  others = [one_pass(4.0, 0, 1.0).run(), one_pass(4.0, 600, 2.0).run()]
+  size: CellSize = each(5, 10, 50)
+  expect grid_of([first] + others, size, 1000) == grid_of([first], size, 1000)
+}
+
+test "a pass across another adds only the ground that was standing" {
+  var across = Combine(-46.0, 50.0)
+  (across.bearing, across.start_second) = (90.0, 600)
+  across.cut(50, 1.0)
+  expect grid_of([one_pass(4.0, 0, 1.0).run(), across.run()], 10, 1000).area_m2() == 1600 - 64
+}
+
+test "a restored reading's grain counts" {
+  var combine = one_pass(4.0, 0, 1.0)
+  combine.cut_kg[23] = 96.0  // This doubles its cell.
+  var run = combine.run()
+  run.restored.add(24)
+  expect grid_of([run], 10, 1100).column(0) == [100, 100, 100, 100, 200, 100, 100, 100, 100, 100]
+}
+
+test "restoring an overlap adds no area, but restoring uncounted ground does" {
+  var again = one_pass(4.0, 600, 1.0).run(), barren = one_pass(24.0, 0, 0.0).run()
+  again.restored.add(24)
+  barren.restored.add(24)
+  first = one_pass(4.0, 0, 1.0).run()
+  expect grid_of([first, again], 10, 1000).area_m2() == 800
+  grid = grid_of([first, barren], 10, 1000)
+  expect grid.area_m2() == 816 and grid.column(2) == [0]
+}
+
+test "there's no grid without grain" {
+  var barren = one_pass(4.0, 0, 0.0).run()
+  expect grid_of([], 10, 1000) fails Refusal.no_grain
+  expect grid_of([barren], 10, 1000) fails Refusal.no_grain
+  barren.restored.add(24)
+  expect grid_of([barren], 10, 1000) fails Refusal.no_grain
+}
+
+test "a grid spans at most 2,000 hectares" {
+  var combine = Combine(0.0, 0.0)
+  for at in 0..8001 {
+    combine.path.push(plane.Point { east: 25.0 + 50.0 * F64(at), north: 0.0 })
+    combine.cut_kg.push(1.0)
+  }
+
+  run = Run { ..combine.run(), restored: Set.of(List.filled_by(8001, at => at + 2)) }
+  expect grid_of([run], 50, 1000) fails Refusal.too_large
+}
+
+test "however the machines drive, the area is the set of patches that they cut" (
+  first: List<drive.Move>,
+  second: List<drive.Move>,
+  restored: List<u8>,
+  size: CellSize,
+  total_kg: u32,
+) {
+  runs = [first, second].map(moves => Run {
+    ..drive.wander(moves).run(),
+    restored: Set.of(restored.map(n => Int(n))),
+  })
+
+  readings = cleaning.clean(runs, drive.field(), Filters {})
+  grid = survey(readings, size).scaled_to(total_kg) catch :no_grain {
+    expect not readings.any(
+      reading => reading.is_used() and reading.step.grain_kg() is some(kg) and kg > 0.0
+    )
+    return
+  }
+
+  var patches = Set<ground.Patch>()
+  for reading in readings {
+    swept = ground.swept_by(reading.step, reading.width)
+    if reading.pass is not none or reading.is_used() { patches.extend(swept) }
+    if reading.is_used() and swept.is_empty() { patches.add(ground.patch_at(reading.step.to.at)) }
+  }
+
+  expect grid.area_m2() == patches.size and grid.total_kg() == total_kg
+  expect grid.cells.map(cell => cell.square).is_sorted()
+}
