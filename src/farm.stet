@@ -1,4 +1,6 @@
-// A farm, and the people who work on it.
+// A farm, the people who work on it, and its fields.
+import ./harvest/log_file { Longitude }
+import ./harvest/plane { FieldLatitude }
 
 pub const invitation_lifetime = 168h
 
@@ -41,3 +43,7 @@ pub fn Farm.without(take self, member: Str) -> Farm {
   @invitations.clear()
   self
 }
+
+// The position is the origin of the field's grids. It never changes, so they line up across
+// seasons.
+pub data Field { name: Name, latitude: FieldLatitude, longitude: Longitude }

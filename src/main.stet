@@ -13,6 +13,7 @@ import server/saved_state
 import ./access
 import ./routes/accounts
 import ./routes/farms
+import ./routes/fields
 import ./state { database }
 
 // A farm's rows can only be opened for its people, or by the rules, which send nothing.
@@ -26,6 +27,7 @@ claim never uses private_rows.read_as except [
 fn add_routes(edit router: http.Router<Text>) {
   accounts.add_routes(edit router)
   farms.add_routes(edit router)
+  fields.add_routes(edit router)
   router.health("/healthz", () => true)
 }
 

@@ -74,17 +74,41 @@ test "an invitation works once, for a week, and not after someone has left" with
   })
 }
 
+// Returns the field's id. It lies where the simulated combine drives.
+fn Crew.add_field(self) -> Text {
+  body = json.object().put("name", "{@manager.name} field").put("latitude", 52).put("longitude", 1)
+  @manager.post("{@farm}/fields", body.finish()).text_at("id")
+}
+
+test "a manager adds and removes fields, and operators see them" with scenarios {
+  with_server(() => {
+    crew = start_farm("ann")
+    (field, fields) = (crew.add_field(), "{crew.farm}/fields")
+    expect crew.operator.get(fields).text_at("items.0.id") == field
+    expect crew.manager.post(fields, `{"name":"Pole","latitude":90,"longitude":0}`).status() == 400
+    expect crew.operator.delete("{fields}/{field}").status() == 403
+    expect crew.manager.delete("{fields}/{field}").status() == 204
+    expect crew.manager.get(fields).int_at("items.size") == 0
+  })
+}
+
 // Makes one farm for the next two tests, which find each route by themselves. If they can't make a
 // request work, send that route one here.
 fn set_up_customer(name: Str) -> Customer {
-  Crew { manager, operator, farm } = start_farm(name)
-  spare = sign_up("{name}-spare")
+  crew = start_farm(name)
+  Crew { manager, operator, farm } = crew
+  (spare, helper) = (sign_up("{name}-spare"), sign_up("{name}-helper"))
   hire(manager, farm, spare, "manager")
   spare_path = "{farm}/people/{manager.get("{farm}/people").text_at("items.2.id")}"
+  hire(manager, farm, helper, "operator")
+  _ = crew.add_field()
   Customer {
-    people: [manager, operator],
+    people: [manager, operator, helper],
     leavers: [(spare, manager.new_request("DELETE", spare_path, ""))],
-    refused: [(operator, "POST /farms/:farm/invitations")],
+    refused: [
+      (operator, "POST /farms/:farm/invitations"),
+      (operator, "POST DELETE /farms/:farm/fields/*"),
+    ],
   }
 }
 

@@ -7,8 +7,9 @@ import ./farm { Farm, Role }
 import ./state { State }
 
 pub fn check_change(before: State, after: State, edit tx: Tx) {
-  State { farms: _ } = after  // A new table won't compile until it's listed here.
+  State { farms: _, fields: _ } = after  // A new table won't compile until it's listed here.
   check_farms(before, after, edit tx)
+  check_fields(before, after, edit tx)
 }
 
 // The rules have to read every farm's rows.
@@ -60,4 +61,20 @@ fn check_farms(before: State, after: State, edit tx: Tx) {
 
   founded = after.farms.count_by(it => it.founder, tx.user_id)
   tx.guard_rule("farms per founder", founded <= 20, message: "You can start at most 20 farms.")
+}
+
+fn check_fields(before: State, after: State, edit tx: Tx) {
+  by_manager = after.fields.all_changes(before.fields, ((farm_id, _), was, now) => {
+    role_on(before, farm_id, tx.user_id) is some(:manager)
+      and (now is none or (was is none and now?.owner == farm_id))
+  })
+
+  tx.guard_rule("only a manager adds or removes a field, and it's never edited", by_manager)
+
+  has_room = after.fields.all_new_values(
+    before.fields,
+    row => row.owner,
+    farm_id => after.fields.count_under(farm_id) <= 2000,
+  )
+  tx.guard_rule("fields per farm", has_room, message: "A farm can have at most 2,000 fields.")
 }

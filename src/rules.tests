@@ -1,5 +1,7 @@
 // These tests break each rule on purpose. The routes never do, so nothing else
 // would notice if a rule were weakened or removed.
+import ./farm { Field }
+import ./harvest/plane
 
 // Returns the name or the message of the rule that `user_id` breaks by this edit, or "" if none.
 fn broken_rule(before: State, user_id: Str, make_edit: fn(edit State)) -> Text {
@@ -63,4 +65,24 @@ test "a farm has at most 500 people" {
     "ann",
     state => for i in 0..499 { set_role(edit state, "{i}", :operator) },
   ) == "A farm can have at most 500 people and invitations."
+}
+
+fn put_field(edit state: State, id: Str, latitude: plane.FieldLatitude) {
+  state.fields.put(("home", id), Private("home", Field {
+    name: "Long Acre",
+    latitude,
+    longitude: 1.0,
+  }))
+}
+
+test "only a manager adds or removes a field, and it's never edited" {
+  var start = staffed_farm()
+  put_field(edit start, "long", 52.0)
+  rule = "only a manager adds or removes a field, and it's never edited"
+  expect broken_rule(start, "ann", state => put_field(edit state, "new", 52.0)) == ""
+  expect broken_rule(start, "otto", state => put_field(edit state, "new", 52.0)) == rule
+  expect broken_rule(start, "otto", state => state.fields.remove(("home", "long"))) == rule
+  expect broken_rule(start, "ann", state => put_field(edit state, "long", 53.0)) == rule
+  expect broken_rule(start, "ann", state => for i in 0..2000 { put_field(edit state, "{i}", 52.0) })
+    == "A farm can have at most 2,000 fields."
 }

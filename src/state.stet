@@ -2,12 +2,14 @@
 import server/private_rows { Private }
 import server/saved_state { Tx }
 import server/store
-import ./farm { Farm }
+import ./farm { Farm, Field }
 import ./rules
 
 // Every row is `Private` to its farm, so handlers can only look inside one through access.stet.
+// Every key begins with the farm's id.
 pub type State {
   pub farms: store.Table<Text, Private<Farm>, store.InMemory, FarmIndexes> = store.Table(),
+  pub fields: store.Table<(Text, Text), Private<Field>> = store.Table(),
 }
 
 pub State is store.Tables
