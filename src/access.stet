@@ -63,6 +63,9 @@ pub fn redeem_invitation(edit state: State, tx: Tx, farm_id: Str, code_hash: Str
   state.farms.put(farm_id, Private(farm_id, farm))
 }
 
+pub fn Viewer.farm(self) -> Str { @reader.owner }
+pub fn Viewer.key(self, id: Str) -> (Text, Text) { (@farm(), id) }
+
 // Looks inside a row of the viewer's farm. A missing row gets 404, and so does another farm's.
 pub fn Viewer.open<T: Copy + Owned>(self, row: Private<T>?) -> T {
   stored = row else fail error.not_found()

@@ -10,8 +10,10 @@ import server/http
 import server/members
 import server/private_rows
 import server/saved_state
+import server/saved_state_disk
 import ./access
 import ./routes/accounts
+import ./routes/batches
 import ./routes/farms
 import ./routes/fields
 import ./state { database }
@@ -28,6 +30,7 @@ fn add_routes(edit router: http.Router<Text>) {
   accounts.add_routes(edit router)
   farms.add_routes(edit router)
   fields.add_routes(edit router)
+  batches.add_routes(edit router)
   router.health("/healthz", () => true)
 }
 
@@ -41,11 +44,11 @@ fn main() {
   host = settings.host("HOST") else "127.0.0.1"
   port = settings.port("PORT") else 8080
 
-  http_config = http.Config { max_body: 65_536, logged_params: ["farm"] }
+  http_config = http.Config { max_body: 65_536, logged_params: ["farm", "batch"] }
 
   // Check the settings first, since opening the data may upgrade it, and that can't be undone.
   http_config.validate(host)
-  with saved_state.Store = database.open() {
+  with saved_state.Store = saved_state_disk.open(database) {
     cores.each(config.core_count(port), _ => {
       http.serve(
         host,

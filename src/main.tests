@@ -92,22 +92,58 @@ test "a manager adds and removes fields, and operators see them" with scenarios 
   })
 }
 
+fn batch_body(field: Str, season: Str) -> Text {
+  settings = json.object().put("standard_moisture_percent", 14)
+  json.object().put("field", field).put("season", season).object("settings", settings).finish()
+}
+
+// Returns the path of a new batch, in a new field.
+fn Crew.open_batch(self) -> Text {
+  created = @manager.post("{@farm}/batches", batch_body(@add_field(), "2026"))
+  "{@farm}/batches/{created.text_at("id")}"
+}
+
+test "a field has one batch for each season, and stays while it has any" with scenarios {
+  with_server(() => {
+    crew = start_farm("ann")
+    (batch, batches) = (crew.open_batch(), "{crew.farm}/batches")
+    field = crew.operator.get(batch).text_at("field")
+    expect crew.manager.post(batches, batch_body(field, "2026 ")).text_at("error") == "batch_exists"
+    expect crew.manager.post(batches, batch_body("nowhere", "2027")).status() == 404
+    expect crew.operator.get(batches).int_at("items.size") == 1
+    expect crew.manager.delete("{crew.farm}/fields/{field}").status() == 409
+    expect crew.manager.delete(batch).status() == 204
+    expect crew.manager.delete("{crew.farm}/fields/{field}").status() == 204
+  })
+}
+
+test "a change of settings keeps the rest, and makes a new revision" with scenarios {
+  with_server(() => {
+    crew = start_farm("ann")
+    settings = "{crew.open_batch()}/settings"
+    _ = crew.manager.patch(settings, `{"filters":{"pass_start_s":5}}`)
+    expect crew.manager.patch(settings, `{"cell_size_m":4}`).status() == 400
+    changed = crew.manager.patch(settings, `{"filters":{"pass_end_s":1}}`)
+    expect changed.int_at("settings.filters.pass_start_s") == 5 and changed.int_at("revision") == 3
+  })
+}
+
 // Makes one farm for the next two tests, which find each route by themselves. If they can't make a
 // request work, send that route one here.
 fn set_up_customer(name: Str) -> Customer {
   crew = start_farm(name)
   Crew { manager, operator, farm } = crew
-  (spare, helper) = (sign_up("{name}-spare"), sign_up("{name}-helper"))
+  spare = sign_up("{name}-spare")
   hire(manager, farm, spare, "manager")
   spare_path = "{farm}/people/{manager.get("{farm}/people").text_at("items.2.id")}"
-  hire(manager, farm, helper, "operator")
-  _ = crew.add_field()
+  _ = crew.open_batch()
   Customer {
-    people: [manager, operator, helper],
+    people: [manager, spare, operator],
     leavers: [(spare, manager.new_request("DELETE", spare_path, ""))],
     refused: [
       (operator, "POST /farms/:farm/invitations"),
       (operator, "POST DELETE /farms/:farm/fields/*"),
+      (operator, "POST PUT PATCH DELETE /farms/:farm/batches/*"),
     ],
   }
 }

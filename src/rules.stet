@@ -7,9 +7,11 @@ import ./farm { Farm, Role }
 import ./state { State }
 
 pub fn check_change(before: State, after: State, edit tx: Tx) {
-  State { farms: _, fields: _ } = after  // A new table won't compile until it's listed here.
+  // A new table won't compile until it's listed here.
+  State { farms: _, fields: _, batches: _ } = after
   check_farms(before, after, edit tx)
   check_fields(before, after, edit tx)
+  check_batches(before, after, edit tx)
 }
 
 // The rules have to read every farm's rows.
@@ -77,4 +79,32 @@ fn check_fields(before: State, after: State, edit tx: Tx) {
     farm_id => after.fields.count_under(farm_id) <= 2000,
   )
   tx.guard_rule("fields per farm", has_room, message: "A farm can have at most 2,000 fields.")
+}
+
+fn check_batches(before: State, after: State, edit tx: Tx) {
+  by_manager = after.batches.all_changes(before.batches, ((farm_id, _), _, _) => {
+    role_on(before, farm_id, tx.user_id) is some(:manager)
+  })
+
+  tx.guard_rule("only a manager changes a batch", by_manager)
+
+  has_field = after.batches.all_changes(before.batches, ((farm_id, _), _, row) => {
+    stored = row else return true
+    stored.owner == farm_id and after.fields.has((farm_id, contents(stored).field))
+  })
+
+  tx.guard_rule("a batch belongs to its farm, and to one of its fields", has_field)
+
+  is_unused = after.fields.all_changes(before.fields, ((_, id), _, row) => {
+    row is not none or after.batches.count_by(it => it.field, id) == 0
+  })
+
+  tx.guard_rule("a batch keeps its field", is_unused, message: "That field has batches.")
+
+  has_room = after.batches.all_new_values(
+    before.batches,
+    row => row.owner,
+    farm_id => after.batches.count_under(farm_id) <= 20_000,
+  )
+  tx.guard_rule("batches per farm", has_room, message: "A farm can have at most 20,000 batches.")
 }

@@ -1,5 +1,6 @@
 // These tests break each rule on purpose. The routes never do, so nothing else
 // would notice if a rule were weakened or removed.
+import ./batch { Batch, Settings }
 import ./farm { Field }
 import ./harvest/plane
 
@@ -85,4 +86,27 @@ test "only a manager adds or removes a field, and it's never edited" {
   expect broken_rule(start, "ann", state => put_field(edit state, "long", 53.0)) == rule
   expect broken_rule(start, "ann", state => for i in 0..2000 { put_field(edit state, "{i}", 52.0) })
     == "A farm can have at most 2,000 fields."
+}
+
+fn new_batch(field: Str) -> Batch {
+  Batch(field, "2026", Settings { standard_moisture_percent: 14 })
+}
+
+fn put_batch(edit state: State, batch: Batch) {
+  state.batches.put(("home", "wheat"), Private("home", batch))
+}
+
+fn farm_with_field() -> State {
+  var state = staffed_farm()
+  put_field(edit state, "long", 52.0)
+  state
+}
+
+test "a manager opens a batch, for one of the farm's fields" {
+  start = farm_with_field()
+  expect broken_rule(start, "ann", state => put_batch(edit state, new_batch("long"))) == ""
+  expect broken_rule(start, "otto", state => put_batch(edit state, new_batch("long")))
+    == "only a manager changes a batch"
+  expect broken_rule(start, "ann", state => put_batch(edit state, new_batch("short")))
+    == "a batch belongs to its farm, and to one of its fields"
 }

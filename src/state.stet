@@ -2,6 +2,7 @@
 import server/private_rows { Private }
 import server/saved_state { Tx }
 import server/store
+import ./batch { Batch }
 import ./farm { Farm, Field }
 import ./rules
 
@@ -10,6 +11,8 @@ import ./rules
 pub type State {
   pub farms: store.Table<Text, Private<Farm>, store.InMemory, FarmIndexes> = store.Table(),
   pub fields: store.Table<(Text, Text), Private<Field>> = store.Table(),
+  pub batches: store.Table<(Text, Text), Private<Batch>, store.OnDisk, BatchIndexes> =
+    store.Table(),
 }
 
 pub State is store.Tables
@@ -20,6 +23,18 @@ pub FarmIndexes is store.Indexes<Text, Private<Farm>> {
   fn add_keys(edit self, _id: Text, stored: Private<Farm>) {
     @founder.add(stored.read_for_index(@founder).founder)
     for member, _ in stored.read_for_index(@person).people { @person.add(member) }
+  }
+}
+
+pub data BatchIndexes { field: store.Index<Text>, season: store.Index<(Text, Text)> }
+
+pub BatchIndexes is store.Indexes<(Text, Text), Private<Batch>> {
+  fn add_keys(edit self, _id: (Text, Text), stored: Private<Batch>) {
+    batch = stored.read_for_index(@season)
+    @field.add(batch.field)
+
+    // Overlaps are only found within a batch, so a second one could count the same ground again.
+    @season.add_unique((batch.field, batch.season.trim().lower_ascii()))
   }
 }
 

@@ -1,4 +1,5 @@
 // Separates the passes in a field's logs, finds the overlaps, and judges every reading.
+import json { Json }
 import ./ground { Ground, WidthM }
 import ./log_file { Flow, Sample }
 import ./plane { Plane }
@@ -25,7 +26,7 @@ pub type TrimSeconds = Int where 0 <= it <= 60
 pub type Speed = F64 where 0.0 <= it <= 15.0
 pub type Factor = F64 where 1.0 <= it <= 1000.0
 
-pub data Filters {
+pub data Filters is Json {
   max_turn_degrees: Degrees = 20.0,
   max_overlap_percent: OverlapPercent = 50,
   min_flow_kg_s: Flow = 0.1,

@@ -1,0 +1,111 @@
+// Opening a batch for a field, and its settings.
+import error
+import json { Json }
+import server/http { Created, Reply, Request, Response, SignedIn }
+import server/private_rows { Private }
+import server/verbs { Verbs }
+import /src/access { Viewer }
+import /src/batch { Batch, Inputs, Settings }
+import /src/farm { Name }
+import /src/state { database, State }
+import ./paging { Page, Wanted }
+
+pub fn add_routes(edit router: http.Router<Text>) {
+  router.write("POST /farms/:farm/batches", create)
+  router.read("GET /farms/:farm/batches", list)
+  router.read("GET /farms/:farm/batches/:batch", show)
+  router.write("PATCH /farms/:farm/batches/:batch/settings", change_settings)
+  router.write("DELETE /farms/:farm/batches/:batch", remove)
+}
+
+pub fn find(state: State, viewer: Viewer, id: Str) -> Batch {
+  viewer.open(state.batches.get(viewer.key(id)))
+}
+
+pub fn save(edit state: State, viewer: Viewer, id: Str, take batch: Batch) {
+  state.batches.put(viewer.key(id), Private(viewer.farm(), batch))
+}
+
+// Saves a new revision of the batch, whose inputs `change` has edited, and returns it.
+pub fn revise(
+  edit state: State,
+  viewer: Viewer,
+  id: Str,
+  change: fn(edit Inputs) fails error.Error,
+) -> Batch {
+  var batch = find(state, viewer, id), inputs = copy batch.inputs
+  change(edit inputs)
+  batch.revise(inputs)
+  save(edit state, viewer, id, batch)
+  batch
+}
+
+pub data BatchReply is Json {
+  id: Text,
+  field: Text,
+  season: Text,
+  revision: Int,
+  settings: Settings,
+}
+
+pub fn reply(id: Str, batch: Batch) -> BatchReply {
+  Batch { field, season, revision, inputs, .. } = batch
+  BatchReply { id, field, season, revision, settings: inputs.settings }
+}
+
+data NewBatch is Json { field: Name, season: Name, settings: Settings }
+
+fn create(caller: SignedIn<Text>, request: Request, farm: Str, new: NewBatch) -> Response {
+  database.write(request, caller, (state, tx) => {
+    viewer = access.writer_for(state, tx, farm, :manage)
+    _ = viewer.open(state.fields.get(viewer.key(new.field)))
+    (id, batch) = (tx.new_id(), Batch(new.field, new.season, new.settings))
+    if state.batches.has_conflict(viewer.key(id), Private(farm, batch)) {
+      fail error.conflict("That field already has a batch for that season.", code: "batch_exists")
+    }
+
+    save(edit state, viewer, id, batch)
+    Created(reply(id, batch)).respond()
+  })
+}
+
+fn list(caller: SignedIn<Text>, request: Request, farm: Str, wanted: Wanted) -> Page<BatchReply> {
+  database.read(request, state => {
+    viewer = access.viewer_for(state, caller, farm, :work)
+    rows = state.batches.all().under(farm)
+    Page(rows.page(wanted.from, wanted.limit, ((_, id), stored) => reply(id, viewer.open(stored))))
+  })
+}
+
+fn show(caller: SignedIn<Text>, request: Request, farm: Str, batch: Str) -> BatchReply {
+  database.read(
+    request,
+    state => reply(batch, find(state, access.viewer_for(state, caller, farm, :work), batch)),
+  )
+}
+
+fn change_settings(
+  caller: SignedIn<Text>,
+  request: Request,
+  farm: Str,
+  batch: Str,
+  patch: http.Patch<Settings>,
+) -> Response {
+  database.write(request, caller, (state, tx) => {
+    viewer = access.writer_for(state, tx, farm, :manage)
+    revised = revise(edit state, viewer, batch, inputs => {
+      inputs.settings = patch.applied_to(inputs.settings)
+    })
+
+    http.json_of(200, reply(batch, revised))
+  })
+}
+
+fn remove(caller: SignedIn<Text>, request: Request, farm: Str, batch: Str) -> Response {
+  database.write(request, caller, (state, tx) => {
+    viewer = access.writer_for(state, tx, farm, :manage)
+    _ = find(state, viewer, batch)
+    state.batches.remove(viewer.key(batch))
+    http.empty(204)
+  })
+}
