@@ -1,10 +1,17 @@
 // One field's harvest in one season, from its first log until it's accepted.
+import error
 import json { Json }
 import server/store
 import ./farm { Name }
 import ./harvest/cleaning { Filters }
-import ./harvest/ground { CellSize }
+import ./harvest/ground { CellSize, WidthM }
 import ./harvest/scale { Moisture }
+import ./harvest/track { DelaySeconds }
+
+const max_logs = 500
+
+// About 140 hours of combining.
+const max_readings = 500_000
 
 // The standard moisture depends on the crop and the market, so it has no default.
 pub data Settings is Json {
@@ -13,8 +20,40 @@ pub data Settings is Json {
   filters: Filters = Filters {},
 }
 
-// Everything that a preview and a grid are worked out from.
-pub data Inputs { settings: Settings }
+// A log, apart from its samples, which are large and never change.
+pub data LogEntry {
+  machine: Name,
+  width_m: WidthM,
+  delay_s: DelaySeconds,
+  uploaded_by: Text,
+  starts: Moment,
+  ends: Moment,
+  readings: Size,
+}
+
+fn LogEntry.clashes_with(self, other: LogEntry) -> Bool {
+  is_same_machine = @machine.trim().equals_no_case_ascii(other.machine.trim())
+  is_same_machine and @starts <= other.ends and other.starts <= @ends
+}
+
+// Everything that a preview and a grid are worked out from. Logs are in the order of their upload.
+pub data Inputs { settings: Settings, logs: Map<Text, LogEntry> = Map() }
+
+pub fn Inputs.add_log(edit self, id: Str, take entry: LogEntry) {
+  if @logs.any((_, other) => other.clashes_with(entry)) {
+    fail error.conflict("That machine already has a log for that time.", code: "log_exists")
+  }
+
+  if @logs.size >= max_logs
+      or @logs.values().sum(other => other.readings) + entry.readings > max_readings {
+    fail error.conflict(
+      "A batch has at most {max_logs} logs and {max_readings} readings.",
+      code: "batch_full",
+    )
+  }
+
+  @logs[id] = entry
+}
 
 // The revision names one version of the inputs.
 pub type Batch {

@@ -16,6 +16,7 @@ import ./routes/accounts
 import ./routes/batches
 import ./routes/farms
 import ./routes/fields
+import ./routes/logs
 import ./state { database }
 
 // A farm's rows can only be opened for its people, or by the rules, which send nothing.
@@ -31,6 +32,7 @@ fn add_routes(edit router: http.Router<Text>) {
   farms.add_routes(edit router)
   fields.add_routes(edit router)
   batches.add_routes(edit router)
+  logs.add_routes(edit router)
   router.health("/healthz", () => true)
 }
 
@@ -44,7 +46,7 @@ fn main() {
   host = settings.host("HOST") else "127.0.0.1"
   port = settings.port("PORT") else 8080
 
-  http_config = http.Config { max_body: 65_536, logged_params: ["farm", "batch"] }
+  http_config = http.Config { max_body: 65_536, logged_params: ["farm", "batch", "log"] }
 
   // Check the settings first, since opening the data may upgrade it, and that can't be undone.
   http_config.validate(host)

@@ -2,7 +2,8 @@
 import json
 import server/access_test { Customer }
 import server/request_search
-import server/scenarios { TestClient, anonymous, as_user, kill, start, wait }
+import server/scenarios { Reply, TestClient, anonymous, as_user, kill, start, wait }
+import ./harvest/drive { Combine, one_pass }
 
 fn with_server(scenario: fn()) { scenarios.run(main, scenario) }
 
@@ -128,6 +129,34 @@ test "a change of settings keeps the rest, and makes a new revision" with scenar
   })
 }
 
+fn upload(client: TestClient, batch: Str, machine: Str, combine: Combine) -> Reply {
+  client.post("{batch}/logs?machine={machine}&width_m=8&delay_s=10", combine.csv(), :text)
+}
+
+test "an operator uploads a log once, and can take back only their own" with scenarios {
+  with_server(() => {
+    crew = start_farm("ann")
+    (batch, pass) = (crew.open_batch(), one_pass(4.0, 0, 1.0))
+    red = "{batch}/logs/{upload(crew.operator, batch, "red", pass).text_at("id")}"
+    expect upload(crew.operator, batch, "Red", one_pass(12.0, 60, 1.0)).text_at("error")
+      == "log_exists"
+    expect upload(crew.operator, batch, "red", one_pass(12.0, 61, 1.0)).int_at("readings") == 61
+    green = "{batch}/logs/{upload(crew.manager, batch, "green", pass).text_at("id")}"
+
+    bad = crew.operator.post("{batch}/logs?machine=blue&width_m=8", "{pass.csv()}x,1,1,1\n", :text)
+    expect bad.status() == 400 and bad.text_at("message").contains("line 63")
+    expect crew.operator.post("{batch}/logs?machine=blue&width_m=0", pass.csv(), :text).status()
+      == 400
+
+    expect crew.operator.patch(red, `{"delay_s":9}`).status() == 403
+    expect crew.manager.patch(red, `{"delay_s":9}`).int_at("delay_s") == 9
+    expect crew.operator.delete(green).status() == 403
+    expect crew.operator.delete(red).status() == 204
+    expect crew.operator.get("{batch}/logs").int_at("items.size") == 2
+    expect crew.manager.delete(batch).status() == 204
+  })
+}
+
 // Makes one farm for the next two tests, which find each route by themselves. If they can't make a
 // request work, send that route one here.
 fn set_up_customer(name: Str) -> Customer {
@@ -136,14 +165,19 @@ fn set_up_customer(name: Str) -> Customer {
   spare = sign_up("{name}-spare")
   hire(manager, farm, spare, "manager")
   spare_path = "{farm}/people/{manager.get("{farm}/people").text_at("items.2.id")}"
-  _ = crew.open_batch()
+  batch = crew.open_batch()
+  _ = upload(operator, batch, "{name}-red", one_pass(4.0, 0, 1.0))
   Customer {
     people: [manager, spare, operator],
     leavers: [(spare, manager.new_request("DELETE", spare_path, ""))],
     refused: [
       (operator, "POST /farms/:farm/invitations"),
       (operator, "POST DELETE /farms/:farm/fields/*"),
-      (operator, "POST PUT PATCH DELETE /farms/:farm/batches/*"),
+      (
+        operator,
+        "POST PUT PATCH DELETE /farms/:farm/batches/* except /farms/:farm/batches/:batch/logs/*",
+      ),
+      (operator, "PATCH /farms/:farm/batches/:batch/logs/:log"),
     ],
   }
 }

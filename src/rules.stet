@@ -3,15 +3,17 @@
 // has a bug, and gets 500.
 import server/private_rows { Private }
 import server/saved_state { Tx }
+import ./batch { Batch, Inputs }
 import ./farm { Farm, Role }
 import ./state { State }
 
 pub fn check_change(before: State, after: State, edit tx: Tx) {
   // A new table won't compile until it's listed here.
-  State { farms: _, fields: _, batches: _ } = after
+  State { farms: _, fields: _, batches: _, samples: _ } = after
   check_farms(before, after, edit tx)
   check_fields(before, after, edit tx)
   check_batches(before, after, edit tx)
+  check_samples(before, after, edit tx)
 }
 
 // The rules have to read every farm's rows.
@@ -81,12 +83,26 @@ fn check_fields(before: State, after: State, edit tx: Tx) {
   tx.guard_rule("fields per farm", has_room, message: "A farm can have at most 2,000 fields.")
 }
 
+fn changes_only_own_logs(was: Batch, now: Batch, member: Str) -> Bool {
+  var expected = copy was
+  expected.revise(Inputs { ..was.inputs, logs: now.inputs.logs })
+  (old_logs, new_logs) = (was.inputs.logs, now.inputs.logs)
+  expected == now
+    and old_logs.all((id, log) => log.uploaded_by == member or new_logs.get(id) == some(log))
+    and new_logs.all((id, log) => log.uploaded_by == member or old_logs.has(id))
+}
+
 fn check_batches(before: State, after: State, edit tx: Tx) {
-  by_manager = after.batches.all_changes(before.batches, ((farm_id, _), _, _) => {
-    role_on(before, farm_id, tx.user_id) is some(:manager)
+  is_allowed = after.batches.all_changes(before.batches, ((farm_id, _), old_row, new_row) => {
+    match (role_on(before, farm_id, tx.user_id), old_row, new_row) {
+      (some(:manager), _, _) => true
+      (some(:operator), some(was), some(now)) =>
+        changes_only_own_logs(contents(was), contents(now), tx.user_id)
+      else => false
+    }
   })
 
-  tx.guard_rule("only a manager changes a batch", by_manager)
+  tx.guard_rule("only a manager changes a batch, apart from an operator's own logs", is_allowed)
 
   has_field = after.batches.all_changes(before.batches, ((farm_id, _), _, row) => {
     stored = row else return true
@@ -107,4 +123,32 @@ fn check_batches(before: State, after: State, edit tx: Tx) {
     farm_id => after.batches.count_under(farm_id) <= 20_000,
   )
   tx.guard_rule("batches per farm", has_room, message: "A farm can have at most 20,000 batches.")
+}
+
+fn logs_of(row: Private<Batch>?) -> List<Text> {
+  if row is some(stored) { contents(stored).inputs.logs.keys() } else { [] }
+}
+
+fn check_samples(before: State, after: State, edit tx: Tx) {
+  all_present = after.batches.all_changes(before.batches, ((farm_id, id), _, row) => {
+    logs = logs_of(row)
+    after.samples.count_under((farm_id, id)) == logs.size
+  })
+
+  all_listed = after.samples.all_changes(before.samples, ((farm_id, id, log), was, now) => {
+    is_listed = logs_of(after.batches.get((farm_id, id))).has(log)
+    if is_listed { was is none and now?.owner == farm_id } else { now is none }
+  })
+
+  tx.guard_rule(
+    "samples come and go with their log, and are never edited",
+    all_present and all_listed,
+  )
+
+  has_room = after.samples.all_new_values(
+    before.samples,
+    row => row.owner,
+    farm_id => after.samples.count_under(farm_id) <= 20_000,
+  )
+  tx.guard_rule("logs per farm", has_room, message: "A farm can have at most 20,000 logs.")
 }

@@ -1,7 +1,8 @@
 // These tests break each rule on purpose. The routes never do, so nothing else
 // would notice if a rule were weakened or removed.
-import ./batch { Batch, Settings }
+import ./batch { Batch, Inputs, LogEntry, Settings }
 import ./farm { Field }
+import ./harvest/drive
 import ./harvest/plane
 
 // Returns the name or the message of the rule that `user_id` breaks by this edit, or "" if none.
@@ -88,6 +89,8 @@ test "only a manager adds or removes a field, and it's never edited" {
     == "A farm can have at most 2,000 fields."
 }
 
+const by_role = "only a manager changes a batch, apart from an operator's own logs"
+
 fn new_batch(field: Str) -> Batch {
   Batch(field, "2026", Settings { standard_moisture_percent: 14 })
 }
@@ -105,8 +108,67 @@ fn farm_with_field() -> State {
 test "a manager opens a batch, for one of the farm's fields" {
   start = farm_with_field()
   expect broken_rule(start, "ann", state => put_batch(edit state, new_batch("long"))) == ""
-  expect broken_rule(start, "otto", state => put_batch(edit state, new_batch("long")))
-    == "only a manager changes a batch"
+  expect broken_rule(start, "otto", state => put_batch(edit state, new_batch("long"))) == by_role
   expect broken_rule(start, "ann", state => put_batch(edit state, new_batch("short")))
     == "a batch belongs to its farm, and to one of its fields"
+}
+
+fn stored_batch(state: State) -> Batch {
+  contents(state.batches.get(("home", "wheat")) else panic("there's a batch"))
+}
+
+fn revise(edit state: State, change: fn(edit Inputs)) {
+  var batch = stored_batch(state), inputs = copy batch.inputs
+  change(edit inputs)
+  batch.revise(inputs)
+  put_batch(edit state, batch)
+}
+
+fn add_log(edit state: State, id: Str, uploaded_by: Str) {
+  samples = drive.one_pass(0.0, 0, 1.0).samples()
+  entry = LogEntry {
+    machine: "red",
+    width_m: 8.0,
+    delay_s: 10,
+    uploaded_by,
+    starts: samples[0].time,
+    ends: samples[60].time,
+    readings: 61,
+  }
+
+  revise(edit state, inputs => { inputs.logs[id] = entry })
+  state.samples.put(("home", "wheat", id), Private("home", samples))
+}
+
+// The batch has one log, "first", which is Ann's.
+fn farm_with_log() -> State {
+  var state = farm_with_field()
+  put_batch(edit state, new_batch("long"))
+  add_log(edit state, "first", "ann")
+  state
+}
+
+test "an operator changes only their own logs" {
+  start = farm_with_log()
+  expect broken_rule(start, "otto", state => add_log(edit state, "second", "otto")) == ""
+  expect broken_rule(start, "otto", state => add_log(edit state, "second", "ann")) == by_role
+  expect broken_rule(start, "eve", state => add_log(edit state, "second", "eve")) == by_role
+  expect broken_rule(start, "otto", state => revise(edit state, inputs => inputs.logs.clear()))
+    == by_role
+  expect broken_rule(start, "otto", state => revise(edit state, inputs => {
+    inputs.settings.cell_size_m = 5
+  })) == by_role
+}
+
+test "samples come and go with their log, and are never edited" {
+  (start, rule) = (farm_with_log(), "samples come and go with their log, and are never edited")
+  expect broken_rule(start, "ann", state => state.samples.remove(("home", "wheat", "first")))
+    == rule
+  expect broken_rule(start, "ann", state => state.batches.remove(("home", "wheat"))) == rule
+  log = each("first", "stray")
+  expect broken_rule(
+    start,
+    "ann",
+    state => state.samples.put(("home", "wheat", log), Private("home", [])),
+  ) == rule
 }

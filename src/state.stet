@@ -4,6 +4,7 @@ import server/saved_state { Tx }
 import server/store
 import ./batch { Batch }
 import ./farm { Farm, Field }
+import ./harvest/log_file { Sample }
 import ./rules
 
 // Every row is `Private` to its farm, so handlers can only look inside one through access.stet.
@@ -13,6 +14,9 @@ pub type State {
   pub fields: store.Table<(Text, Text), Private<Field>> = store.Table(),
   pub batches: store.Table<(Text, Text), Private<Batch>, store.OnDisk, BatchIndexes> =
     store.Table(),
+
+  // By farm, batch and log.
+  pub samples: store.Table<(Text, Text, Text), Private<List<Sample>>, store.OnDisk> = store.Table(),
 }
 
 pub State is store.Tables

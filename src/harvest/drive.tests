@@ -94,3 +94,8 @@ pub fn wander(moves: [Move]) -> Combine {
 
   combine
 }
+
+pub fn Combine.csv(self) -> Text {
+  rows = @samples().map(row => "{row.time},{row.latitude},{row.longitude},{row.flow_kg_s}\n")
+  "time,latitude,longitude,flow_kg_s\n{rows.join("")}"
+}

@@ -20,26 +20,30 @@ pub fn Sample.second(self) -> Int { @time.seconds() }
 // Returns at least one sample, and each is in a later second than the one before. A file with any
 // bad row is refused whole, so that no reading is dropped without a word.
 pub fn parse(bytes: [u8]) -> List<Sample> {
-  text = bytes.utf8() else fail refusal("the log isn't UTF-8 text")
+  text = bytes.utf8() else fail error.bad_request("the log isn't UTF-8 text")
   samples = read_rows(text) catch e {
     match e {
-      csv.ParseError(problem) => fail error.with_code(problem.error(), "bad_log")
-      csv.RecordError(problem) => fail error.with_code(problem.error(), "bad_log")
+      csv.ParseError(problem) => fail problem.error()
+      csv.RecordError(problem) => fail problem.error()
       error.Error(refused) => fail refused
     }
   }
 
-  if samples.is_empty() { fail refusal("the log has no readings") }
+  if samples.is_empty() { fail error.bad_request("the log has no readings") }
   samples
 }
 
 fn read_rows(text: Str) -> List<Sample> {
   var rows = csv.named_reader(text, ',', max_cells: 1000), samples = List<Sample>()
   while rows.next() {
-    if samples.size == max_readings { fail refusal("a log has at most {max_readings} readings") }
+    if samples.size == max_readings {
+      fail error.bad_request("a log has at most {max_readings} readings")
+    }
+
+    // allow(mass-assignment): every field of a sample is the sender's to set
     sample = rows.decode<Sample>(csv.RecordOptions { trim_cells: true })
     if samples.last() is some(previous) and sample.second() <= previous.second() {
-      fail refusal("line {rows.line} isn't in a later second than the line before")
+      fail error.bad_request("line {rows.line} isn't in a later second than the line before")
     }
 
     samples.push(sample)
@@ -47,5 +51,3 @@ fn read_rows(text: Str) -> List<Sample> {
 
   samples
 }
-
-fn refusal(take why: error.Sentence) -> error.Error { error.bad_request(why, code: "bad_log") }

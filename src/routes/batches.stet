@@ -104,7 +104,10 @@ fn change_settings(
 fn remove(caller: SignedIn<Text>, request: Request, farm: Str, batch: Str) -> Response {
   database.write(request, caller, (state, tx) => {
     viewer = access.writer_for(state, tx, farm, :manage)
-    _ = find(state, viewer, batch)
+    for log, _ in find(state, viewer, batch).inputs.logs {
+      state.samples.remove((farm, batch, log))
+    }
+
     state.batches.remove(viewer.key(batch))
     http.empty(204)
   })

@@ -1,0 +1,117 @@
+// The combine logs in a batch.
+import error
+import json { Json }
+import server/http { Created, Reply, Request, Response, SignedIn }
+import server/private_rows { Private }
+import server/verbs { Verbs }
+import /src/access
+import /src/batch { LogEntry }
+import /src/farm { Name }
+import /src/harvest/ground { WidthM }
+import /src/harvest/log_file
+import /src/harvest/track { DelaySeconds }
+import /src/state { database }
+import ./batches
+
+pub fn add_routes(edit router: http.Router<Text>) {
+  router.with(http.Options { max_body: 20 << 20, cpu: 5s }, group => {
+    group.write("POST /farms/:farm/batches/:batch/logs", upload)
+  })
+
+  router.read("GET /farms/:farm/batches/:batch/logs", list)
+  router.write("PATCH /farms/:farm/batches/:batch/logs/:log", correct)
+  router.write("DELETE /farms/:farm/batches/:batch/logs/:log", remove)
+}
+
+data LogReply is Json {
+  id: Text,
+  machine: Text,
+  width_m: F64,
+  delay_s: Int,
+  uploaded_by: Text,
+  starts: Moment,
+  ends: Moment,
+  readings: Int,
+}
+
+fn reply(id: Str, entry: LogEntry) -> LogReply {
+  LogEntry { machine, width_m, delay_s, uploaded_by, starts, ends, readings, .. } = entry
+  LogReply { id, machine, width_m, delay_s, uploaded_by, starts, ends, readings }
+}
+
+data Upload is http.Query { machine: Name, width_m: WidthM, delay_s: DelaySeconds = 12 }
+
+fn upload(
+  caller: SignedIn<Text>,
+  request: Request,
+  farm: Str,
+  batch: Str,
+  about: Upload,
+  file: http.Body,
+) -> Response {
+  // Parsing takes a while, so a stranger is refused first.
+  _ = access.viewer_for(database.state(), caller, farm, :work)
+  samples = request.compute(() => log_file.parse(file.bytes))
+
+  database.write(request, caller, (state, tx) => {
+    viewer = access.writer_for(state, tx, farm, :work)
+    id = tx.new_id()
+    entry = LogEntry {
+      machine: about.machine,
+      width_m: about.width_m,
+      delay_s: about.delay_s,
+      uploaded_by: tx.user_id,
+      starts: samples[0].time,
+      ends: samples[samples.size - 1].time,
+      readings: samples.size,
+    }
+
+    _ = batches.revise(edit state, viewer, batch, inputs => inputs.add_log(id, entry))
+    state.samples.insert((farm, batch, id), Private(farm, samples))
+    Created(reply(id, entry)).respond()
+  })
+}
+
+data Logs is Json { items: List<LogReply> }
+
+fn list(caller: SignedIn<Text>, request: Request, farm: Str, batch: Str) -> Logs {
+  database.read(request, state => {
+    found = batches.find(state, access.viewer_for(state, caller, farm, :work), batch)
+    Logs { items: found.inputs.logs.map((id, entry) => reply(id, entry)) }
+  })
+}
+
+data Correction is Json { width_m: WidthM? = none, delay_s: DelaySeconds? = none }
+
+fn correct(
+  caller: SignedIn<Text>,
+  request: Request,
+  farm: Str,
+  batch: Str,
+  log: Str,
+  new: Correction,
+) -> Response {
+  database.write(request, caller, (state, tx) => {
+    viewer = access.writer_for(state, tx, farm, :manage)
+    revised = batches.revise(edit state, viewer, batch, inputs => {
+      edit entry = inputs.logs.get(log) else fail error.not_found()
+      if new.width_m is some(width) { entry.width_m = width }
+      if new.delay_s is some(delay) { entry.delay_s = delay }
+    })
+
+    http.json_of(200, reply(log, revised.inputs.logs[log]))
+  })
+}
+
+fn remove(caller: SignedIn<Text>, request: Request, farm: Str, batch: Str, log: Str) -> Response {
+  database.write(request, caller, (state, tx) => {
+    viewer = access.writer_for(state, tx, farm, :work)
+    _ = batches.revise(edit state, viewer, batch, inputs => {
+      viewer.permit_removal(error.found(inputs.logs.get(log)).uploaded_by)
+      inputs.logs.retain((id, _) => id != log)
+    })
+
+    state.samples.remove((farm, batch, log))
+    http.empty(204)
+  })
+}
