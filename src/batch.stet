@@ -5,10 +5,11 @@ import server/store
 import ./farm { Name }
 import ./harvest/cleaning { Filters }
 import ./harvest/ground { CellSize, WidthM }
-import ./harvest/scale { Moisture }
+import ./harvest/scale { Moisture, Ticket }
 import ./harvest/track { DelaySeconds }
 
 const max_logs = 500
+const max_tickets = 2000
 
 // About 140 hours of combining.
 const max_readings = 500_000
@@ -37,7 +38,11 @@ fn LogEntry.clashes_with(self, other: LogEntry) -> Bool {
 }
 
 // Everything that a preview and a grid are worked out from. Logs are in the order of their upload.
-pub data Inputs { settings: Settings, logs: Map<Text, LogEntry> = Map() }
+pub data Inputs {
+  settings: Settings,
+  logs: Map<Text, LogEntry> = Map(),
+  tickets: Map<Text, Ticket> = Map(),
+}
 
 pub fn Inputs.add_log(edit self, id: Str, take entry: LogEntry) {
   if @logs.any((_, other) => other.clashes_with(entry)) {
@@ -53,6 +58,20 @@ pub fn Inputs.add_log(edit self, id: Str, take entry: LogEntry) {
   }
 
   @logs[id] = entry
+}
+
+pub fn Inputs.put_ticket(edit self, number: Str, ticket: Ticket) {
+  if @tickets.size >= max_tickets and not @tickets.has(number) {
+    fail error.conflict("A batch has at most {max_tickets} tickets.", code: "batch_full")
+  }
+
+  @tickets[number] = ticket
+}
+
+pub fn Inputs.net_kg(self) -> Int { @tickets.values().sum(ticket => ticket.net_kg) }
+
+pub fn Inputs.standard_kg(self) -> Int {
+  scale.standard_kg(@tickets.values(), @settings.standard_moisture_percent)
 }
 
 // The revision names one version of the inputs.

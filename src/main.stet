@@ -17,6 +17,7 @@ import ./routes/batches
 import ./routes/farms
 import ./routes/fields
 import ./routes/logs
+import ./routes/tickets
 import ./state { database }
 
 // A farm's rows can only be opened for its people, or by the rules, which send nothing.
@@ -33,6 +34,7 @@ fn add_routes(edit router: http.Router<Text>) {
   fields.add_routes(edit router)
   batches.add_routes(edit router)
   logs.add_routes(edit router)
+  tickets.add_routes(edit router)
   router.health("/healthz", () => true)
 }
 

@@ -157,6 +157,29 @@ test "an operator uploads a log once, and can take back only their own" with sce
   })
 }
 
+fn weigh(client: TestClient, batch: Str, number: Str, net_kg: Int, moisture: Int) -> Reply {
+  body = json.object().put("net_kg", net_kg).put("moisture_percent", moisture)
+  client.put("{batch}/tickets/{number}", body.finish())
+}
+
+test "a ticket that's entered twice counts once" with scenarios {
+  with_server(() => {
+    crew = start_farm("ann")
+    (batch, manager) = (crew.open_batch(), crew.manager)
+    for (number, kg) in [("A1", 900), ("A1", 860), ("A2", 100), ("A3", 5)] {
+      expect weigh(manager, batch, number, kg, 20).status() == 200
+    }
+
+    expect manager.delete("{batch}/tickets/A3").status() == 204
+    expect manager.delete("{batch}/tickets/A3").status() == 404
+    expect weigh(manager, batch, "A4", 0, 20).status() == 400
+    expect weigh(manager, batch, "A4", 100, 61).status() == 400
+    expect weigh(crew.operator, batch, "A4", 100, 20).status() == 403
+    listed = manager.get("{batch}/tickets")
+    expect (listed.int_at("net_kg"), listed.int_at("standard_kg")) == (960, 893)
+  })
+}
+
 // Makes one farm for the next two tests, which find each route by themselves. If they can't make a
 // request work, send that route one here.
 fn set_up_customer(name: Str) -> Customer {
@@ -167,6 +190,7 @@ fn set_up_customer(name: Str) -> Customer {
   spare_path = "{farm}/people/{manager.get("{farm}/people").text_at("items.2.id")}"
   batch = crew.open_batch()
   _ = upload(operator, batch, "{name}-red", one_pass(4.0, 0, 1.0))
+  _ = weigh(manager, batch, "{name}-1", 860, 20)
   Customer {
     people: [manager, spare, operator],
     leavers: [(spare, manager.new_request("DELETE", spare_path, ""))],
@@ -177,6 +201,7 @@ fn set_up_customer(name: Str) -> Customer {
         operator,
         "POST PUT PATCH DELETE /farms/:farm/batches/* except /farms/:farm/batches/:batch/logs/*",
       ),
+      (operator, "GET /farms/:farm/batches/:batch/tickets"),
       (operator, "PATCH /farms/:farm/batches/:batch/logs/:log"),
     ],
   }

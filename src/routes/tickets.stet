@@ -1,0 +1,67 @@
+// The truck scale's tickets for a batch.
+import error
+import json { Json }
+import server/http { Request, Response, SignedIn }
+import server/verbs { Verbs }
+import /src/access
+import /src/farm { Name }
+import /src/harvest/scale { Moisture, NetKilograms, Ticket }
+import /src/state { database }
+import ./batches
+
+pub fn add_routes(edit router: http.Router<Text>) {
+  router.write("PUT /farms/:farm/batches/:batch/tickets/:number", put)
+  router.write("DELETE /farms/:farm/batches/:batch/tickets/:number", remove)
+  router.read("GET /farms/:farm/batches/:batch/tickets", list)
+}
+
+data Weighed is Json { net_kg: NetKilograms, moisture_percent: Moisture }
+data TicketReply is Json { number: Text, net_kg: Int, moisture_percent: Moisture }
+data Tickets is Json { items: List<TicketReply>, net_kg: Int, standard_kg: Int }
+
+fn reply(number: Str, ticket: Ticket) -> TicketReply {
+  TicketReply { number, net_kg: ticket.net_kg, moisture_percent: ticket.moisture_percent }
+}
+
+// A ticket goes by the number that's printed on it, so entering it again corrects it.
+fn put(
+  caller: SignedIn<Text>,
+  request: Request,
+  farm: Str,
+  batch: Str,
+  number: Name,
+  sent: Weighed,
+) -> Response {
+  ticket = Ticket { net_kg: sent.net_kg, moisture_percent: sent.moisture_percent }
+  database.write(request, caller, (state, tx) => {
+    viewer = access.writer_for(state, tx, farm, :manage)
+    _ = batches.revise(edit state, viewer, batch, inputs => inputs.put_ticket(number, ticket))
+    http.json_of(200, reply(number, ticket))
+  })
+}
+
+fn remove(
+  caller: SignedIn<Text>,
+  request: Request,
+  farm: Str,
+  batch: Str,
+  number: Str,
+) -> Response {
+  database.write(request, caller, (state, tx) => {
+    viewer = access.writer_for(state, tx, farm, :manage)
+    _ = batches.revise(edit state, viewer, batch, inputs => {
+      if not inputs.tickets.has(number) { fail error.not_found() }
+      inputs.tickets.retain((other, _) => other != number)
+    })
+
+    http.empty(204)
+  })
+}
+
+fn list(caller: SignedIn<Text>, request: Request, farm: Str, batch: Str) -> Tickets {
+  database.read(request, state => {
+    inputs = batches.find(state, access.viewer_for(state, caller, farm, :manage), batch).inputs
+    items = inputs.tickets.map((number, ticket) => reply(number, ticket))
+    Tickets { items, net_kg: inputs.net_kg(), standard_kg: inputs.standard_kg() }
+  })
+}
