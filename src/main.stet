@@ -17,6 +17,7 @@ import ./routes/batches
 import ./routes/farms
 import ./routes/fields
 import ./routes/logs
+import ./routes/review
 import ./routes/tickets
 import ./state { database }
 
@@ -35,6 +36,7 @@ fn add_routes(edit router: http.Router<Text>) {
   batches.add_routes(edit router)
   logs.add_routes(edit router)
   tickets.add_routes(edit router)
+  review.add_routes(edit router)
   router.health("/healthz", () => true)
 }
 

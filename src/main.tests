@@ -3,6 +3,7 @@ import json
 import server/access_test { Customer }
 import server/request_search
 import server/scenarios { Reply, TestClient, anonymous, as_user, kill, start, wait }
+import ./harvest/cleaning
 import ./harvest/drive { Combine, one_pass }
 
 fn with_server(scenario: fn()) { scenarios.run(main, scenario) }
@@ -180,6 +181,64 @@ test "a ticket that's entered twice counts once" with scenarios {
   })
 }
 
+// Red cuts up the field and back, and Green later drives up Red's first pass. That's 1,600 m², less
+// the 6 m next to the turn that are taken as part of it. Returns the batch's path.
+fn Crew.harvest(self) -> Text {
+  batch = @open_batch()
+  var red = one_pass(4.0, 0, 1.0)
+  red.turn(1.0)
+  red.cut(50, 0.5)
+  red.cut(5, 0.0)
+  expect upload(@operator, batch, "{@manager.name}-red", red).status() == 201
+  var green = Combine(4.0, 0.0)
+  green.start_second = 600
+  green.cut(20, 0.0)
+  expect upload(@operator, batch, "{@manager.name}-green", green).status() == 201
+  expect weigh(@manager, batch, "{@manager.name}-1", 1300, 20).status() == 200
+  batch
+}
+
+fn discarded_by(preview: Reply, reason: cleaning.Reason) -> Int {
+  expect preview.text_at("filters.{Int(reason)}.reason") == reason.name
+  preview.int_at("filters.{Int(reason)}.discarded")
+}
+
+test "a manager previews what each filter removes, and tries other settings" with scenarios {
+  with_server(() => {
+    crew = start_farm("ann")
+    (batch, manager) = (crew.harvest(), crew.manager)
+    preview = manager.get("{batch}/preview")
+    expect cleaning.Reason.all.map(reason => discarded_by(preview, reason))
+      == [0, 2, 9, 30, 10, 5, 6, 4, 0, 0, 0]
+    expect ["readings", "kept", "discarded", "passes"].map(name => preview.int_at(name))
+      == [153, 87, 66, 2]
+    expect ["logged_kg", "net_kg", "standard_kg"].map(name => preview.int_at(name))
+      == [1212, 1300, 1209]
+    expect preview.int_at("filters.6.discarded_kg") == 72
+    expect preview.int_at("harvested_area_m2") == 1552
+
+    _ = manager.patch("{batch}/settings", `{"filters":{"pass_start_s":0}}`)
+    expect discarded_by(manager.get("{batch}/preview"), :pass_start) == 0
+    expect manager.get("{crew.open_batch()}/preview").int_at("readings") == 0
+  })
+}
+
+test "every discarded reading is listed with its reason" with scenarios {
+  with_server(() => {
+    crew = start_farm("ann")
+    (batch, manager) = (crew.harvest(), crew.manager)
+    discarded = manager.get("{batch}/readings?status=discarded")
+    expect discarded.int_at("total") == 66 and not discarded.body.contains(`"reason":null`)
+
+    turns = manager.get("{batch}/readings?reason=turn&limit=5")
+    expect (turns.int_at("items.0.number"), turns.int_at("next")) == (50, 5)
+    rest = manager.get("{batch}/readings?reason=turn&limit=5&from=5")
+    expect rest.int_at("items.size") == 4 and rest.json_at("next") == "null"
+    expect manager.get("{batch}/readings?from=999").int_at("items.size") == 0
+    expect manager.get("{batch}/readings?log={turns.text_at("items.0.log")}").int_at("total") == 122
+  })
+}
+
 // Makes one farm for the next two tests, which find each route by themselves. If they can't make a
 // request work, send that route one here.
 fn set_up_customer(name: Str) -> Customer {
@@ -188,9 +247,7 @@ fn set_up_customer(name: Str) -> Customer {
   spare = sign_up("{name}-spare")
   hire(manager, farm, spare, "manager")
   spare_path = "{farm}/people/{manager.get("{farm}/people").text_at("items.2.id")}"
-  batch = crew.open_batch()
-  _ = upload(operator, batch, "{name}-red", one_pass(4.0, 0, 1.0))
-  _ = weigh(manager, batch, "{name}-1", 860, 20)
+  _ = crew.harvest()
   Customer {
     people: [manager, spare, operator],
     leavers: [(spare, manager.new_request("DELETE", spare_path, ""))],
@@ -202,6 +259,8 @@ fn set_up_customer(name: Str) -> Customer {
         "POST PUT PATCH DELETE /farms/:farm/batches/* except /farms/:farm/batches/:batch/logs/*",
       ),
       (operator, "GET /farms/:farm/batches/:batch/tickets"),
+      (operator, "GET /farms/:farm/batches/:batch/preview"),
+      (operator, "GET /farms/:farm/batches/:batch/readings"),
       (operator, "PATCH /farms/:farm/batches/:batch/logs/:log"),
     ],
   }

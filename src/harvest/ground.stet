@@ -36,7 +36,7 @@ pub fn Ground.is_cut(self, patch: Patch) -> Bool {
   @squares.get(@square_of(patch)) is some(flags) and flags[@flag_of(patch)]
 }
 
-pub spec fn Ground.area_m2(self) -> Int {
+pub fn Ground.area_m2(self) -> Int {
   @squares.values().sum(flags => flags.count(is_set => is_set))
 }
 

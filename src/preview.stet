@@ -1,0 +1,75 @@
+// What a manager sees of a batch before accepting it.
+import json { Json }
+import ./batch { Batch }
+import ./harvest/cleaning { Reading, Reason }
+import ./harvest/grid
+
+// A reading that several filters would remove counts under the first.
+pub data FilterEffect {
+  reason: Reason,
+  explanation: Text,
+  discarded: Int,
+  discarded_kg: Int,
+  restored: Int,
+}
+
+// `logged_kg` is by the combines' sensors, and `net_kg` is by the scale. If they're far apart, a
+// log or a ticket is probably missing. There's no area if the grid would be too large.
+pub data Preview {
+  revision: Int,
+  readings: Int,
+  kept: Int,
+  restored: Int,
+  discarded: Int,
+  passes: Int,
+  filters: List<FilterEffect>,
+  logged_kg: Int,
+  net_kg: Int,
+  standard_kg: Int,
+  harvested_area_m2: Int?,
+}
+
+pub Preview is Json { writes_null = true }
+
+pub fn Preview.new(batch: Batch, readings: [Reading]) -> Preview {
+  claim result.kept + result.restored + result.discarded == readings.size
+
+  passes = readings.filter_map(reading => reading.pass.map(pass => (reading.run, pass)))
+  Preview {
+    revision: batch.revision,
+    readings: readings.size,
+    kept: readings.count(reading => reading.status() is :kept),
+    restored: readings.count(reading => reading.status() is :restored),
+    discarded: readings.count(reading => reading.status() is :discarded),
+    passes: Set.of(passes).size,
+    filters: Reason.all.map(reason => effect_of(reason, readings)),
+    logged_kg: grain_kg(readings, _ => true),
+    net_kg: batch.inputs.net_kg(),
+    standard_kg: batch.inputs.standard_kg(),
+    harvested_area_m2: harvested_area(batch, readings),
+  }
+}
+
+fn effect_of(reason: Reason, readings: [Reading]) -> FilterEffect {
+  FilterEffect {
+    reason,
+    explanation: reason.explanation,
+    discarded: readings.count(reading => reading.reason == reason and not reading.is_used()),
+    discarded_kg: grain_kg(readings, reading => reading.reason == reason and not reading.is_used()),
+    restored: readings.count(reading => reading.reason == reason and reading.is_used()),
+  }
+}
+
+fn grain_kg(readings: [Reading], is_wanted: fn(Reading) -> Bool) -> Int {
+  var total = 0.0
+  for reading in readings {
+    if is_wanted(reading) and reading.step.grain_kg() is some(kg) { total += kg }
+  }
+
+  total.round().to_int() else panic("flows are bounded")
+}
+
+fn harvested_area(batch: Batch, readings: [Reading]) -> Int? {
+  survey = grid.survey(readings, batch.inputs.settings.cell_size_m) catch _ { return none }
+  survey.ground.area_m2()
+}
