@@ -30,6 +30,30 @@ pub data LogEntry {
   starts: Moment,
   ends: Moment,
   readings: Size,
+  restored: Set<Int> = Set(),  // the numbers of readings, which count from 1
+}
+
+// Any reading can be restored, and is then used whatever the filters say, now or later.
+pub fn LogEntry.restore(edit self, numbers: [Int]) {
+  claim succeeds == numbers.all(number => 1 <= number <= @readings)
+  claim if succeeds {
+    every number in numbers { @restored.has(number) }
+  }
+
+  @check_numbers(numbers)
+  @restored.extend(numbers)
+}
+
+// Leaves these readings to the filters again.
+pub fn LogEntry.unrestore(edit self, numbers: [Int]) {
+  @check_numbers(numbers)
+  for number in numbers { _ = @restored.swap_remove(number) }
+}
+
+fn LogEntry.check_numbers(self, numbers: [Int]) {
+  if numbers.any(number => number < 1 or number > @readings) {
+    fail error.bad_request("That log's readings are numbered from 1 to {@readings}.")
+  }
 }
 
 fn LogEntry.clashes_with(self, other: LogEntry) -> Bool {

@@ -239,6 +239,47 @@ test "every discarded reading is listed with its reason" with scenarios {
   })
 }
 
+fn first_log(client: TestClient, batch: Str) -> Text {
+  "{batch}/logs/{client.get("{batch}/logs").text_at("items.0.id")}"
+}
+
+test "a restored reading keeps its reason, and can be discarded again" with scenarios {
+  with_server(() => {
+    crew = start_farm("ann")
+    (batch, manager) = (crew.harvest(), crew.manager)
+    log = first_log(manager, batch)
+    expect manager.post("{log}/restore", `{"readings":[52,123]}`).status() == 400
+    expect manager.post("{log}/restore", `{"readings":[0]}`).status() == 400
+    expect crew.operator.post("{log}/restore", `{"readings":[50]}`).status() == 403
+    expect manager.post("{log}/restore", `{"readings":[50,51,50]}`).int_at("restored") == 2
+
+    restored = manager.get("{batch}/readings?status=restored")
+    expect (restored.int_at("total"), restored.text_at("items.0.reason")) == (2, "turn")
+    preview = manager.get("{batch}/preview")
+    expect (discarded_by(preview, :turn), preview.int_at("filters.2.restored")) == (7, 2)
+    expect preview.int_at("harvested_area_m2") > 1552
+
+    _ = manager.post("{log}/unrestore", `{"readings":[50,51]}`)
+    expect manager.get("{batch}/preview").int_at("harvested_area_m2") == 1552
+  })
+}
+
+test "every reading of a batch can be restored, whatever its reason" with scenarios {
+  with_server(() => {
+    crew = start_farm("ann")
+    (batch, manager) = (crew.harvest(), crew.manager)
+    logs = manager.get("{batch}/logs")
+    for at in 0..2 {
+      numbers = List.filled_by(logs.int_at("items.{at}.readings"), index => index + 1)
+      path = "{batch}/logs/{logs.text_at("items.{at}.id")}/restore"
+      _ = manager.post(path, json.object().put("readings", numbers).finish())
+    }
+
+    preview = manager.get("{batch}/preview")
+    expect ["kept", "restored", "discarded"].map(name => preview.int_at(name)) == [87, 66, 0]
+  })
+}
+
 // Makes one farm for the next two tests, which find each route by themselves. If they can't make a
 // request work, send that route one here.
 fn set_up_customer(name: Str) -> Customer {
@@ -247,7 +288,10 @@ fn set_up_customer(name: Str) -> Customer {
   spare = sign_up("{name}-spare")
   hire(manager, farm, spare, "manager")
   spare_path = "{farm}/people/{manager.get("{farm}/people").text_at("items.2.id")}"
-  _ = crew.harvest()
+  batch = crew.harvest()
+  log = first_log(manager, batch)
+  for action in ["restore", "unrestore"] { _ = manager.post("{log}/{action}", `{"readings":[50]}`) }
+  _ = manager.get("{batch}/readings?log={log.cut_last('/').1 else ""}")
   Customer {
     people: [manager, spare, operator],
     leavers: [(spare, manager.new_request("DELETE", spare_path, ""))],
@@ -261,7 +305,7 @@ fn set_up_customer(name: Str) -> Customer {
       (operator, "GET /farms/:farm/batches/:batch/tickets"),
       (operator, "GET /farms/:farm/batches/:batch/preview"),
       (operator, "GET /farms/:farm/batches/:batch/readings"),
-      (operator, "PATCH /farms/:farm/batches/:batch/logs/:log"),
+      (operator, "POST PATCH /farms/:farm/batches/:batch/logs/:log/*"),
     ],
   }
 }

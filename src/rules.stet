@@ -83,13 +83,18 @@ fn check_fields(before: State, after: State, edit tx: Tx) {
   tx.guard_rule("fields per farm", has_room, message: "A farm can have at most 2,000 fields.")
 }
 
-fn changes_only_own_logs(was: Batch, now: Batch, member: Str) -> Bool {
+fn adds_or_removes_own_logs(was: Batch, now: Batch, member: Str) -> Bool {
   var expected = copy was
   expected.revise(Inputs { ..was.inputs, logs: now.inputs.logs })
   (old_logs, new_logs) = (was.inputs.logs, now.inputs.logs)
   expected == now
-    and old_logs.all((id, log) => log.uploaded_by == member or new_logs.get(id) == some(log))
-    and new_logs.all((id, log) => log.uploaded_by == member or old_logs.has(id))
+    and old_logs.all(
+      (id, log) => new_logs.get(id) == some(log)
+        or (log.uploaded_by == member and not new_logs.has(id))
+    )
+    and new_logs.all(
+      (id, log) => old_logs.has(id) or (log.uploaded_by == member and log.restored.is_empty())
+    )
 }
 
 fn check_batches(before: State, after: State, edit tx: Tx) {
@@ -97,7 +102,7 @@ fn check_batches(before: State, after: State, edit tx: Tx) {
     match (role_on(before, farm_id, tx.user_id), old_row, new_row) {
       (some(:manager), _, _) => true
       (some(:operator), some(was), some(now)) =>
-        changes_only_own_logs(contents(was), contents(now), tx.user_id)
+        adds_or_removes_own_logs(contents(was), contents(now), tx.user_id)
       else => false
     }
   })

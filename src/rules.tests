@@ -160,6 +160,16 @@ test "an operator changes only their own logs" {
   })) == by_role
 }
 
+test "an operator can't restore a reading, even in their own log" {
+  var start = farm_with_log()
+  add_log(edit start, "second", "otto")
+  expect broken_rule(
+    start,
+    "otto",
+    state => revise(edit state, inputs => inputs.logs["second"].restored.add(1)),
+  ) == by_role
+}
+
 test "samples come and go with their log, and are never edited" {
   (start, rule) = (farm_with_log(), "samples come and go with their log, and are never edited")
   expect broken_rule(start, "ann", state => state.samples.remove(("home", "wheat", "first")))

@@ -3,6 +3,7 @@ import error
 import json { Json }
 import server/http { Created, Reply, Request, Response, SignedIn }
 import server/private_rows { Private }
+import server/saved_state { Tx }
 import server/verbs { Verbs }
 import /src/access
 import /src/batch { LogEntry }
@@ -10,7 +11,7 @@ import /src/farm { Name }
 import /src/harvest/ground { WidthM }
 import /src/harvest/log_file
 import /src/harvest/track { DelaySeconds }
-import /src/state { database }
+import /src/state { database, State }
 import ./batches
 
 pub fn add_routes(edit router: http.Router<Text>) {
@@ -21,6 +22,12 @@ pub fn add_routes(edit router: http.Router<Text>) {
   router.read("GET /farms/:farm/batches/:batch/logs", list)
   router.write("PATCH /farms/:farm/batches/:batch/logs/:log", correct)
   router.write("DELETE /farms/:farm/batches/:batch/logs/:log", remove)
+
+  // There's room to name every reading of the longest log.
+  router.with(http.Options { max_body: 2 << 20, cpu: 5s }, group => {
+    group.write("POST /farms/:farm/batches/:batch/logs/:log/restore", restore)
+    group.write("POST /farms/:farm/batches/:batch/logs/:log/unrestore", unrestore)
+  })
 }
 
 data LogReply is Json {
@@ -32,11 +39,22 @@ data LogReply is Json {
   starts: Moment,
   ends: Moment,
   readings: Int,
+  restored: Int,
 }
 
 fn reply(id: Str, entry: LogEntry) -> LogReply {
   LogEntry { machine, width_m, delay_s, uploaded_by, starts, ends, readings, .. } = entry
-  LogReply { id, machine, width_m, delay_s, uploaded_by, starts, ends, readings }
+  LogReply {
+    id,
+    machine,
+    width_m,
+    delay_s,
+    uploaded_by,
+    starts,
+    ends,
+    readings,
+    restored: entry.restored.size,
+  }
 }
 
 data Upload is http.Query { machine: Name, width_m: WidthM, delay_s: DelaySeconds = 12 }
@@ -81,6 +99,24 @@ fn list(caller: SignedIn<Text>, request: Request, farm: Str, batch: Str) -> Logs
   })
 }
 
+// Makes a manager's change to one log.
+fn edit_log(
+  edit state: State,
+  tx: Tx,
+  farm: Str,
+  batch: Str,
+  log: Str,
+  change: fn(edit LogEntry) fails error.Error,
+) -> Response {
+  viewer = access.writer_for(state, tx, farm, :manage)
+  revised = batches.revise(edit state, viewer, batch, inputs => {
+    edit entry = inputs.logs.get(log) else fail error.not_found()
+    change(edit entry)
+  })
+
+  http.json_of(200, reply(log, revised.inputs.logs[log]))
+}
+
 data Correction is Json { width_m: WidthM? = none, delay_s: DelaySeconds? = none }
 
 fn correct(
@@ -91,15 +127,41 @@ fn correct(
   log: Str,
   new: Correction,
 ) -> Response {
-  database.write(request, caller, (state, tx) => {
-    viewer = access.writer_for(state, tx, farm, :manage)
-    revised = batches.revise(edit state, viewer, batch, inputs => {
-      edit entry = inputs.logs.get(log) else fail error.not_found()
+  database.write(
+    request,
+    caller,
+    (state, tx) => edit_log(edit state, tx, farm, batch, log, entry => {
       if new.width_m is some(width) { entry.width_m = width }
       if new.delay_s is some(delay) { entry.delay_s = delay }
-    })
+    }),
+  )
+}
 
-    http.json_of(200, reply(log, revised.inputs.logs[log]))
+data Chosen is Json { readings: List<Int> }
+
+fn restore(
+  caller: SignedIn<Text>,
+  request: Request,
+  farm: Str,
+  batch: Str,
+  log: Str,
+  chosen: Chosen,
+) -> Response {
+  database.write(request, caller, (state, tx) => {
+    edit_log(edit state, tx, farm, batch, log, entry => entry.restore(chosen.readings))
+  })
+}
+
+fn unrestore(
+  caller: SignedIn<Text>,
+  request: Request,
+  farm: Str,
+  batch: Str,
+  log: Str,
+  chosen: Chosen,
+) -> Response {
+  database.write(request, caller, (state, tx) => {
+    edit_log(edit state, tx, farm, batch, log, entry => entry.unrestore(chosen.readings))
   })
 }
 

@@ -36,7 +36,12 @@ pub fn clean(state: State, viewer: Viewer, id: Str) -> Cleaned {
   plane = plane_of(state, viewer, batch)
   runs = batch.inputs.logs.map((log, entry) => {
     stored = state.samples.get((viewer.farm(), id, log)) else panic("a log has its samples")
-    Run { samples: viewer.open(stored), width: entry.width_m, delay: entry.delay_s }
+    Run {
+      samples: viewer.open(stored),
+      width: entry.width_m,
+      delay: entry.delay_s,
+      restored: entry.restored,
+    }
   })
 
   Cleaned { readings: cleaning.clean(runs, plane, batch.inputs.settings.filters), batch, plane }
