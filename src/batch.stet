@@ -3,7 +3,8 @@ import error
 import json { Json }
 import server/store
 import ./farm { Name }
-import ./harvest/cleaning { Filters }
+import ./harvest/cleaning { Filters, Reading }
+import ./harvest/grid { Grid }
 import ./harvest/ground { CellSize, WidthM }
 import ./harvest/scale { Moisture, Ticket }
 import ./harvest/track { DelaySeconds }
@@ -98,12 +99,34 @@ pub fn Inputs.standard_kg(self) -> Int {
   scale.standard_kg(@tickets.values(), @settings.standard_moisture_percent)
 }
 
+// `readings` are those of these logs, once they've been cleaned.
+pub fn Inputs.grid_from(self, readings: [Reading]) -> Grid {
+  claim if succeeds {
+    result.cells.sum(cell => cell.kg)
+      == scale.standard_kg(@tickets.values(), @settings.standard_moisture_percent)
+  }
+
+  if @tickets.is_empty() {
+    fail error.conflict("The batch has no scale tickets.", code: "no_tickets")
+  }
+
+  total_kg = @standard_kg()
+  grid.survey(readings, @settings.cell_size_m).scaled_to(total_kg) catch e {
+    fail match e {
+      :no_grain => error.conflict("No reading that's used has any grain.", code: "no_grain")
+      :too_large =>
+        error.conflict("The cells span over {grid.max_hectares} hectares.", code: "too_large")
+    }
+  }
+}
+
 // The revision names one version of the inputs.
 pub type Batch {
   pub readonly field: Text,
   pub readonly season: Name,
   pub readonly inputs: Inputs,
   pub readonly revision: Int = 1,
+  pub readonly is_accepted: Bool = false,
 }
 
 pub Batch is store.Row
@@ -113,10 +136,46 @@ pub fn Batch.new(field: Str, season: Name, settings: Settings) -> Batch {
   Batch { field, season, inputs: Inputs { settings } }
 }
 
+pub fn Batch.check_open(self) {
+  if @is_accepted {
+    fail error.conflict("The batch is accepted. Reopen it first.", code: "accepted")
+  }
+}
+
 // This is the only way to change the inputs.
 pub fn Batch.revise(edit self, take inputs: Inputs) {
-  claim identical(@inputs, inputs) and @revision == old @revision + 1
+  claim fails == old @is_accepted
+  claim if fails { identical(self, old self) }
+  claim if succeeds {
+    identical(@inputs, inputs) and @revision == old @revision + 1
+  }
 
+  @check_open()
   @inputs = inputs
+  @revision += 1
+}
+
+pub fn Batch.is_open_at(self, revision: Int) -> Bool { not @is_accepted and @revision == revision }
+
+pub fn changed_since_preview() -> error.Error {
+  error.conflict("The batch has changed since that revision. Preview it again.", code: "stale")
+}
+
+pub fn Batch.accept(edit self, previewed: Int) {
+  claim succeeds == (not old @is_accepted and previewed == old @revision)
+  claim identical(self, Batch { ..old self, is_accepted: succeeds or old @is_accepted })
+
+  @check_open()
+  if previewed != @revision { fail changed_since_preview() }
+  @is_accepted = true
+}
+
+// This makes a new revision, so that an approval which arrives late can't undo it.
+pub fn Batch.reopen(edit self) {
+  if not @is_accepted {
+    fail error.conflict("The batch hasn't been accepted.", code: "not_accepted")
+  }
+
+  @is_accepted = false
   @revision += 1
 }

@@ -12,6 +12,7 @@ import server/private_rows
 import server/saved_state
 import server/saved_state_disk
 import ./access
+import ./routes/acceptance
 import ./routes/accounts
 import ./routes/batches
 import ./routes/farms
@@ -37,6 +38,7 @@ fn add_routes(edit router: http.Router<Text>) {
   logs.add_routes(edit router)
   tickets.add_routes(edit router)
   review.add_routes(edit router)
+  acceptance.add_routes(edit router)
   router.health("/healthz", () => true)
 }
 

@@ -2,7 +2,7 @@
 import json
 import server/access_test { Customer }
 import server/request_search
-import server/scenarios { Reply, TestClient, anonymous, as_user, kill, start, wait }
+import server/scenarios { Reply, TestClient, anonymous, as_user, kill, power_loss, start, wait }
 import ./harvest/cleaning
 import ./harvest/drive { Combine, one_pass }
 
@@ -280,6 +280,83 @@ test "every reading of a batch can be restored, whatever its reason" with scenar
   })
 }
 
+// Returns the body that accepts the batch as it is now.
+fn approval(manager: TestClient, batch: Str) -> Text {
+  json.object().put("revision", manager.get("{batch}/preview").int_at("revision")).finish()
+}
+
+fn sum_of_cells(grid: Reply, name: Str) -> Int {
+  List.filled_by(grid.int_at("cells.size"), at => grid.int_at("cells.{at}.{name}")).sum()
+}
+
+test "accepting a batch gives a grid that adds up to the adjusted scale weight" with scenarios {
+  with_server(() => {
+    crew = start_farm("ann")
+    (batch, manager) = (crew.harvest(), crew.manager)
+    expect manager.get("{batch}/grid").text_at("error") == "not_accepted"
+    expect manager.post("{batch}/accept", approval(manager, batch)).status() == 200
+    power_loss()
+    start([])
+
+    grid = manager.get("{batch}/grid")
+    expect (grid.int_at("total_kg"), sum_of_cells(grid, "kg")) == (1209, 1209)
+    expect (grid.int_at("harvested_area_m2"), sum_of_cells(grid, "area_m2")) == (1552, 1552)
+    expect (grid.int_at("total_cells"), grid.int_at("kg_per_ha")) == (20, 7790)
+
+    // The first 10 m square has 80 m² of the good pass and 20 m² of the poor one, and is 90 kg by
+    // the sensors. The next has 60 m² of the poor one. The scale adds 4%.
+    page = manager.get("{batch}/grid?from=8&limit=2")
+    expect ["row", "column", "area_m2", "kg"].map(name => page.int_at("cells.0.{name}"))
+      == [4, 0, 100, 94]
+    expect ["row", "column", "area_m2", "kg"].map(name => page.int_at("cells.1.{name}"))
+      == [4, 1, 60, 31]
+    expect (page.json_at("cells.1.latitude"), page.json_at("cells.1.longitude"))
+      == ("52.0004044", "1.0002184")
+  })
+}
+
+test "a batch needs tickets and grain, and has to be as it was previewed" with scenarios {
+  with_server(() => {
+    crew = start_farm("ann")
+    (batch, manager) = (crew.open_batch(), crew.manager)
+    expect manager.post("{batch}/accept", approval(manager, batch)).text_at("error") == "no_tickets"
+    _ = weigh(manager, batch, "A1", 1000, 14)
+    previewed = approval(manager, batch)
+    expect manager.post("{batch}/accept", previewed).text_at("error") == "no_grain"
+    _ = upload(crew.operator, batch, "red", one_pass(4.0, 0, 1.0))
+    expect manager.post("{batch}/accept", previewed).text_at("error") == "stale"
+  })
+}
+
+test "an accepted batch can't change until it's reopened" with scenarios {
+  with_server(() => {
+    crew = start_farm("ann")
+    (batch, manager) = (crew.harvest(), crew.manager)
+    (log, previewed) = (first_log(manager, batch), approval(manager, batch))
+    _ = manager.post("{batch}/accept", previewed)
+    refused = [
+      manager.post("{batch}/accept", previewed),
+      upload(crew.operator, batch, "blue", one_pass(20.0, 0, 1.0)),
+      weigh(manager, batch, "A2", 100, 14),
+      manager.patch("{batch}/settings", `{"cell_size_m":5}`),
+      manager.post("{log}/restore", `{"readings":[50]}`),
+      manager.delete(log),
+      manager.delete(batch),
+    ]
+
+    expect refused.all(reply => reply.text_at("error") == "accepted")
+    expect manager.post("{batch}/reopen", "").status() == 200
+    expect manager.get("{batch}/grid").status() == 409
+    expect manager.post("{batch}/accept", previewed).text_at("error") == "stale"
+
+    _ = manager.post("{log}/restore", `{"readings":[50]}`)
+    _ = weigh(manager, batch, "A2", 100, 14)
+    _ = manager.post("{batch}/accept", approval(manager, batch))
+    grid = manager.get("{batch}/grid")
+    expect (sum_of_cells(grid, "kg"), sum_of_cells(grid, "area_m2")) == (1309, 1568)
+  })
+}
+
 // Makes one farm for the next two tests, which find each route by themselves. If they can't make a
 // request work, send that route one here.
 fn set_up_customer(name: Str) -> Customer {
@@ -292,6 +369,9 @@ fn set_up_customer(name: Str) -> Customer {
   log = first_log(manager, batch)
   for action in ["restore", "unrestore"] { _ = manager.post("{log}/{action}", `{"readings":[50]}`) }
   _ = manager.get("{batch}/readings?log={log.cut_last('/').1 else ""}")
+  _ = manager.post("{batch}/accept", approval(manager, batch))
+  _ = manager.get("{batch}/grid")
+  _ = manager.post("{batch}/reopen", "")
   Customer {
     people: [manager, spare, operator],
     leavers: [(spare, manager.new_request("DELETE", spare_path, ""))],
@@ -305,6 +385,7 @@ fn set_up_customer(name: Str) -> Customer {
       (operator, "GET /farms/:farm/batches/:batch/tickets"),
       (operator, "GET /farms/:farm/batches/:batch/preview"),
       (operator, "GET /farms/:farm/batches/:batch/readings"),
+      (operator, "GET /farms/:farm/batches/:batch/grid"),
       (operator, "POST PATCH /farms/:farm/batches/:batch/logs/:log/*"),
     ],
   }

@@ -9,11 +9,12 @@ import ./state { State }
 
 pub fn check_change(before: State, after: State, edit tx: Tx) {
   // A new table won't compile until it's listed here.
-  State { farms: _, fields: _, batches: _, samples: _ } = after
+  State { farms: _, fields: _, batches: _, samples: _, grids: _ } = after
   check_farms(before, after, edit tx)
   check_fields(before, after, edit tx)
   check_batches(before, after, edit tx)
   check_samples(before, after, edit tx)
+  check_acceptance(before, after, edit tx)
 }
 
 // The rules have to read every farm's rows.
@@ -85,7 +86,7 @@ fn check_fields(before: State, after: State, edit tx: Tx) {
 
 fn adds_or_removes_own_logs(was: Batch, now: Batch, member: Str) -> Bool {
   var expected = copy was
-  expected.revise(Inputs { ..was.inputs, logs: now.inputs.logs })
+  expected.revise(Inputs { ..was.inputs, logs: now.inputs.logs }) catch _ { return false }
   (old_logs, new_logs) = (was.inputs.logs, now.inputs.logs)
   expected == now
     and old_logs.all(
@@ -156,4 +157,30 @@ fn check_samples(before: State, after: State, edit tx: Tx) {
     farm_id => after.samples.count_under(farm_id) <= 20_000,
   )
   tx.guard_rule("logs per farm", has_room, message: "A farm can have at most 20,000 logs.")
+}
+
+// Whether the batch has a grid just if it's accepted, and that grid holds the weighed grain.
+fn has_right_grid(state: State, key: (Text, Text)) -> Bool {
+  row = state.grids.get(key)
+  stored = state.batches.get(key) else return row is none
+  batch = contents(stored)
+  grid = row else return not batch.is_accepted
+  batch.is_accepted
+    and grid.owner == key.0
+    and contents(grid).total_kg() == batch.inputs.standard_kg()
+}
+
+fn check_acceptance(before: State, after: State, edit tx: Tx) {
+  stays = after.batches.all_changes(before.batches, (_, old_row, new_row) => {
+    was = old_row else return true
+    not contents(was).is_accepted
+      or (new_row is some(now) and contents(now).inputs == contents(was).inputs)
+  })
+
+  grid_stays = after.grids.all_changes(before.grids, (_, was, now) => was is none or now is none)
+  tx.guard_rule("an accepted batch stays as it is until it's reopened", stays and grid_stays)
+
+  adds_up = after.batches.all_changes(before.batches, (key, _, _) => has_right_grid(after, key))
+    and after.grids.all_changes(before.grids, (key, _, _) => has_right_grid(after, key))
+  tx.guard_rule("an accepted batch has a grid that adds up to its tickets", adds_up)
 }

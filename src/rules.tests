@@ -2,8 +2,12 @@
 // would notice if a rule were weakened or removed.
 import ./batch { Batch, Inputs, LogEntry, Settings }
 import ./farm { Field }
+import ./harvest/cleaning
 import ./harvest/drive
+import ./harvest/grid
+import ./harvest/ground
 import ./harvest/plane
+import ./harvest/scale
 
 // Returns the name or the message of the rule that `user_id` breaks by this edit, or "" if none.
 fn broken_rule(before: State, user_id: Str, make_edit: fn(edit State)) -> Text {
@@ -181,4 +185,51 @@ test "samples come and go with their log, and are never edited" {
     "ann",
     state => state.samples.put(("home", "wheat", log), Private("home", [])),
   ) == rule
+}
+
+// The batch has a ticket for 1,000 kg.
+fn weighed_farm() -> State {
+  var state = farm_with_log()
+  revise(edit state, inputs => {
+    inputs.tickets["A1"] = scale.Ticket { net_kg: 1000, moisture_percent: 14 }
+  })
+
+  state
+}
+
+fn mark_accepted(edit state: State) {
+  var batch = stored_batch(state)
+  batch.accept(batch.revision)
+  put_batch(edit state, batch)
+}
+
+fn put_grid(edit state: State, cell_size: ground.CellSize, total_kg: Size) {
+  readings = cleaning.clean([drive.one_pass(0.0, 0, 1.0).run()], drive.field(), cleaning.Filters {})
+  state.grids.put(
+    ("home", "wheat"),
+    Private("home", grid.survey(readings, cell_size).scaled_to(total_kg)),
+  )
+}
+
+test "an accepted batch has a grid that adds up to its tickets" {
+  (start, rule) = (weighed_farm(), "an accepted batch has a grid that adds up to its tickets")
+  expect broken_rule(start, "ann", state => mark_accepted(edit state)) == rule
+  expect broken_rule(start, "ann", state => put_grid(edit state, 10, 1000)) == rule
+  (total_kg, expected) = each((1000, ""), (999, rule), (1001, rule))
+  broken = broken_rule(start, "ann", state => {
+    mark_accepted(edit state)
+    put_grid(edit state, 10, total_kg)
+  })
+
+  expect broken == expected
+}
+
+test "an accepted batch stays as it is until it's reopened" {
+  var start = weighed_farm()
+  mark_accepted(edit start)
+  put_grid(edit start, 10, 1000)
+  rule = "an accepted batch stays as it is until it's reopened"
+  expect broken_rule(start, "ann", state => put_grid(edit state, 20, 1000)) == rule
+  expect broken_rule(start, "ann", state => put_batch(edit state, stored_batch(farm_with_log())))
+    == rule
 }

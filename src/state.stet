@@ -4,6 +4,7 @@ import server/saved_state { Tx }
 import server/store
 import ./batch { Batch }
 import ./farm { Farm, Field }
+import ./harvest/grid { Grid }
 import ./harvest/log_file { Sample }
 import ./rules
 
@@ -14,6 +15,9 @@ pub type State {
   pub fields: store.Table<(Text, Text), Private<Field>> = store.Table(),
   pub batches: store.Table<(Text, Text), Private<Batch>, store.OnDisk, BatchIndexes> =
     store.Table(),
+
+  // Under the same key as its batch.
+  pub grids: store.Table<(Text, Text), Private<Grid>, store.OnDisk> = store.Table(),
 
   // By farm, batch and log.
   pub samples: store.Table<(Text, Text, Text), Private<List<Sample>>, store.OnDisk> = store.Table(),

@@ -1,4 +1,5 @@
 // Turns cleaned readings into a grid of yields that adds up to the weighed grain.
+import server/store
 import ./cleaning { Reading }
 import ./ground { CellSize, Ground, Square }
 
@@ -12,6 +13,8 @@ pub data Cell { square: Square, area_m2: Int, is_estimated: Bool, kg: Int = 0 }
 
 // Only this module can make one. Its cells go row by row, from the south-west.
 pub type Grid { pub readonly cell_size: CellSize, pub readonly cells: List<Cell> }
+pub Grid is store.Row
+pub Grid is Equal
 
 pub fn Grid.total_kg(self) -> Int { @cells.sum(cell => cell.kg) }
 pub fn Grid.area_m2(self) -> Int { @cells.sum(cell => cell.area_m2) }

@@ -45,12 +45,13 @@ pub data BatchReply is Json {
   field: Text,
   season: Text,
   revision: Int,
+  is_accepted: Bool,
   settings: Settings,
 }
 
 pub fn reply(id: Str, batch: Batch) -> BatchReply {
-  Batch { field, season, revision, inputs, .. } = batch
-  BatchReply { id, field, season, revision, settings: inputs.settings }
+  Batch { field, season, revision, is_accepted, inputs } = batch
+  BatchReply { id, field, season, revision, is_accepted, settings: inputs.settings }
 }
 
 data NewBatch is Json { field: Name, season: Name, settings: Settings }
@@ -104,10 +105,9 @@ fn change_settings(
 fn remove(caller: SignedIn<Text>, request: Request, farm: Str, batch: Str) -> Response {
   database.write(request, caller, (state, tx) => {
     viewer = access.writer_for(state, tx, farm, :manage)
-    for log, _ in find(state, viewer, batch).inputs.logs {
-      state.samples.remove((farm, batch, log))
-    }
-
+    found = find(state, viewer, batch)
+    found.check_open()
+    for log, _ in found.inputs.logs { state.samples.remove((farm, batch, log)) }
     state.batches.remove(viewer.key(batch))
     http.empty(204)
   })
