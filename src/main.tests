@@ -1,5 +1,6 @@
 // These tests run the real server on a simulated network, disk and clock.
 import json
+import tasks
 import server/access_test { Customer }
 import server/request_search
 import server/scenarios { Reply, TestClient, anonymous, as_user, kill, power_loss, start, wait }
@@ -357,6 +358,70 @@ test "an accepted batch can't change until it's reopened" with scenarios {
   })
 }
 
+test "of an upload and an acceptance at the same moment, just one succeeds" with scenarios {
+  with_server(() => {
+    crew = start_farm("ann")
+    (batch, manager) = (crew.harvest(), crew.manager)
+    previewed = approval(manager, batch)
+    statuses = simulate(only: [], () => tasks.map_index(3, at => {
+      if at == 0 {
+        return upload(crew.operator, batch, "blue", one_pass(40.0, 0, 1.0)).status()
+      }
+
+      manager.post("{batch}/accept", previewed).status()
+    }))
+
+    expect statuses.count(status => status == 409) == 2
+    grid = manager.get("{batch}/grid")
+    if statuses[0] == 201 {
+      expect grid.text_at("error") == "not_accepted"
+    } else {
+      expect statuses.has(200) and grid.int_at("harvested_area_m2") == 1552
+    }
+  })
+}
+
+test "of two uploads of one log at the same moment, one is kept" with scenarios {
+  with_server(() => {
+    crew = start_farm("ann")
+    (batch, people) = (crew.open_batch(), [crew.manager, crew.operator])
+    statuses = simulate(only: [], () => tasks.map_index(2, at => {
+      upload(people[at], batch, "red", one_pass(4.0, 0, 1.0)).status()
+    }))
+
+    expect statuses.sorted() == [201, 409]
+  })
+}
+
+// The revision is 2 once the batch has its ticket, and 3 once it has this log.
+fn upload_and_accept(crew: Crew, batch: Str) -> (Reply, Reply) {
+  operator = crew.operator.with_header("idempotency-key", "upload")
+  manager = crew.manager.with_header("idempotency-key", "accept")
+  uploaded = upload(operator, batch, "red", one_pass(4.0, 0, 1.0))
+  (uploaded, manager.post("{batch}/accept", `{"revision":3}`))
+}
+
+// This runs many times, with a crash, a power loss, a full disk or a failed sync at each step.
+test "whatever fails, what was acknowledged is kept, and a retry does nothing twice"
+    with scenarios {
+  with_server(() => {
+    crew = start_farm("ann")
+    (batch, manager) = (crew.open_batch(), crew.manager)
+    _ = weigh(manager, batch, "A1", 1000, 14)
+    (uploaded, accepted) = simulate(() => upload_and_accept(crew, batch))
+    if uploaded.end is :status(201) {
+      expect manager.get("{batch}/preview").int_at("readings") == 61
+    }
+
+    if accepted.end is :status(200) { expect manager.get("{batch}/grid").status() == 200 }
+
+    (log, retried) = upload_and_accept(crew, batch)
+    expect (log.status(), retried.status()) == (201, 200)
+    grid = manager.get("{batch}/grid")
+    expect (sum_of_cells(grid, "kg"), sum_of_cells(grid, "area_m2")) == (1000, 800)
+  })
+}
+
 // Makes one farm for the next two tests, which find each route by themselves. If they can't make a
 // request work, send that route one here.
 fn set_up_customer(name: Str) -> Customer {
@@ -399,5 +464,6 @@ test "each route keeps farms apart" with scenarios {
 }
 
 test "no sequence of requests breaks a rule" (seed: request_search.Seed) with scenarios {
+  set_time_limit(10m)
   request_search.run(with_server, seed, set_up_customer)
 }
