@@ -431,6 +431,11 @@ fn set_up_customer(name: Str) -> Customer {
   hire(manager, farm, spare, "manager")
   spare_path = "{farm}/people/{manager.get("{farm}/people").text_at("items.2.id")}"
   batch = crew.harvest()
+
+  // A log that's gone again can be uploaded once more.
+  blue = upload(operator, batch, "{name}-blue", one_pass(40.0, 0, 1.0))
+  _ = operator.delete("{batch}/logs/{blue.text_at("id")}")
+
   log = first_log(manager, batch)
   for action in ["restore", "unrestore"] { _ = manager.post("{log}/{action}", `{"readings":[50]}`) }
   _ = manager.get("{batch}/readings?log={log.cut_last('/').1 else ""}")
