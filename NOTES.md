@@ -17,3 +17,30 @@
 3. No reading vanishes. Each one is used, or is discarded with a reason, and I can restore it.
 4. I accept what I previewed, and it stays that way until I reopen it.
 5. Only my farm's people see its data. Operators only supply logs, and a manager decides the rest.
+
+## Other rules
+- A field has one batch for each season. ASCII capitals, and spaces around its name, make no difference.
+  A field can't be removed while it has a batch, and its origin can't be moved.
+- A log with any bad row is refused whole, with the line. Each row has to be in a later second than
+  the one before, with a flow of 0 to 1,000 kg/s.
+- A machine can't have two logs for the same time in one batch.
+- A header is 1 to 20 m wide, and a delay is 0 to 60 whole seconds. The flow in a log's first seconds,
+  before the delay has passed, has no position and belongs to no reading.
+- A pass is an unbroken stretch of cutting. It ends at a turn, a break in the track, or where the grain
+  stops. The few metres on each side of a turn count as the turn.
+- Ground belongs to the machine that cut it first by the logs' clocks. In a tie, it's the earlier upload.
+- A reading that overlaps a little is kept, and its yield is worked out over the ground that was standing.
+- A restored reading keeps its reason, stays restored when the settings change, and changes no other
+  reading's reason. Its ground counts as harvested. If its flow is missing, it adds no grain.
+- Cut ground that no used reading measured gets the yield of the cells around it, or else the whole
+  field's. A cell with no used reading that has a flow is marked `is_estimated`.
+- Kilograms left over from rounding go to the cells that lost the most, and in a tie to the earlier.
+- A ticket is 1 to 1,000,000 kg, and moisture is 0 to 60% of the wet weight, with up to two decimals.
+  Grain that's drier than the standard is adjusted up. Entering a ticket's number again replaces it.
+- A batch can't be accepted without a ticket, or without grain in a used reading. Once accepted, it
+  can't be removed until it's reopened.
+- An invitation works once, for a week. All of a farm's invitations end when anyone leaves it. To change
+  someone's role, remove them and invite them again. A farm always keeps a manager.
+- Quotas: a log has at most 100,000 readings and 20 MiB. A batch has 500 logs, 500,000 readings and
+  2,000 tickets, and its cells span 2,000 hectares. A farm has 500 people and invitations, 2,000 fields,
+  20,000 batches and 20,000 logs. One account can start 20 farms.
