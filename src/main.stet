@@ -1,6 +1,6 @@
 // A service that cleans a combine's yield logs, and scales them to the grain that was weighed.
-// harvest/ has the cleaning and the arithmetic, routes/ the HTTP API, state.stet the stored data and
-// access.stet who may do what. NOTES.md lists what must always hold, and rules.stet guards it.
+// harvest/ has the cleaning and the arithmetic, routes/ the HTTP API, state.stet the stored data
+// and access.stet who may do what. NOTES.md lists what must always hold, and rules.stet guards it.
 
 import cores
 import settings

@@ -230,6 +230,7 @@ test "every discarded reading is listed with its reason" with scenarios {
     (batch, manager) = (crew.harvest(), crew.manager)
     discarded = manager.get("{batch}/readings?status=discarded")
     expect discarded.int_at("total") == 66 and not discarded.body.contains(`"reason":null`)
+    expect manager.get("{batch}/readings?status=kept").json_at("items.0.reason") == "null"
 
     turns = manager.get("{batch}/readings?reason=turn&limit=5")
     expect (turns.int_at("items.0.number"), turns.int_at("next")) == (50, 5)

@@ -71,6 +71,8 @@ data ReadingReply {
   reason: Reason?,
 }
 
+ReadingReply is Json { writes_null = true }
+
 data Readings { revision: Int, total: Int, items: List<ReadingReply>, next: Int? }
 Readings is Json { writes_null = true }
 
