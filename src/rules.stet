@@ -28,10 +28,10 @@ fn role_on(state: State, farm_id: Str, member: Str) -> Role? {
 }
 
 fn is_joining(was: Farm, now: Farm, tx: Tx) -> Bool {
-  was.invitations.any((code_hash, _) => {
-    var joined = copy was
-    joined.admit(tx.user_id, code_hash, tx.now) is not none and joined == now
-  })
+  codes = was.invitations.keys()
+  used = codes.first_where(code_hash => not now.invitations.has(code_hash)) else return false
+  var joined = copy was
+  joined.admit(tx.user_id, used, tx.now) is not none and joined == now
 }
 
 fn check_farms(before: State, after: State, edit tx: Tx) {
