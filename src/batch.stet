@@ -37,8 +37,9 @@ pub data LogEntry {
 // Any reading can be restored, and is then used whatever the filters say, now or later.
 pub fn LogEntry.restore(edit self, numbers: [Int]) {
   claim succeeds == numbers.all(number => 1 <= number <= @readings)
-  claim if succeeds {
-    every number in numbers { @restored.has(number) }
+  claim identical(self, LogEntry { ..old self, restored: @restored })
+  claim every number: Int {
+    @restored.has(number) == ((old @restored).has(number) or (succeeds and numbers.has(number)))
   }
 
   @check_numbers(numbers)
@@ -47,8 +48,20 @@ pub fn LogEntry.restore(edit self, numbers: [Int]) {
 
 // Leaves these readings to the filters again.
 pub fn LogEntry.unrestore(edit self, numbers: [Int]) {
+  claim succeeds == numbers.all(number => 1 <= number <= @readings)
+  claim identical(self, LogEntry { ..old self, restored: @restored })
+  claim every number: Int {
+    @restored.has(number) == ((old @restored).has(number) and (fails or not numbers.has(number)))
+  }
+
   @check_numbers(numbers)
-  for number in numbers { _ = @restored.swap_remove(number) }
+  for at, number in numbers {
+    invariant every other: Int {
+      @restored.has(other) == ((old @restored).has(other) and not numbers[..at].has(other))
+    }
+
+    _ = @restored.swap_remove(number)
+  }
 }
 
 fn LogEntry.check_numbers(self, numbers: [Int]) {

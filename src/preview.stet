@@ -1,7 +1,7 @@
 // What a manager sees of a batch before accepting it.
 import json { Json }
 import ./batch { Batch }
-import ./harvest/cleaning { Reading, Reason }
+import ./harvest/cleaning { Reading, Reason, Status }
 import ./harvest/grid
 
 // A reading that several filters would remove counts under the first.
@@ -34,6 +34,12 @@ pub Preview is Json { writes_null = true }
 pub fn Preview.new(batch: Batch, readings: [Reading]) -> Preview {
   claim result.kept + result.restored + result.discarded == readings.size
 
+  // Every reading that a filter caught is counted under just one of them.
+  claim result.filters.sum(effect => effect.discarded) == result.discarded
+  claim result.filters.sum(effect => effect.restored) == result.restored
+
+  proof reasons_add_up(readings, :discarded)
+  proof reasons_add_up(readings, :restored)
   passes = readings.filter_map(reading => reading.pass.map(pass => (reading.run, pass)))
   Preview {
     revision: batch.revision,
@@ -50,7 +56,23 @@ pub fn Preview.new(batch: Batch, readings: [Reading]) -> Preview {
   }
 }
 
+spec fn caught(readings: [Reading], reason: Reason, status: Status) -> Int {
+  readings.count(reading => reading.reason == reason and reading.status() == status)
+}
+
+proof fn reasons_add_up(readings: [Reading], status: Status) {
+  require status is not :kept
+  claim Reason.all.sum(reason => caught(readings, reason, status))
+    == readings.count(reading => reading.status() == status)
+
+  if not readings.is_empty() { reasons_add_up(readings[..readings.size - 1], status) }
+}
+
 fn effect_of(reason: Reason, readings: [Reading]) -> FilterEffect {
+  claim result.reason == reason
+  claim result.discarded == caught(readings, reason, :discarded)
+  claim result.restored == caught(readings, reason, :restored)
+
   FilterEffect {
     reason,
     explanation: reason.explanation,

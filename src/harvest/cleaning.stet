@@ -77,10 +77,43 @@ pub fn Reading.area_m2(self) -> F64 {
 
 pub fn Reading.kg_per_m2(self) -> F64? { @step.grain_kg().map(kg => kg / @area_m2()) }
 
+// Which sample a reading stands for, and whether the manager has restored it.
+spec data Label { run: Int, number: Int, is_restored: Bool }
+
+spec fn Reading.label(self) -> Label {
+  Label { run: @run, number: @number, is_restored: @is_restored }
+}
+
+spec fn labels_of_run(at: Int, run: Run) -> [Label] {
+  range_list(0, run.samples.size)
+    .map(index => Label { run: at, number: index + 1, is_restored: run.restored.has(index + 1) })
+}
+
+spec fn labels_of(runs: [Run]) -> [Label] {
+  last = runs.last() else return []
+  labels_of(runs[..runs.size - 1]) + labels_of_run(runs.size - 1, last)
+}
+
+spec fn has_labels(readings: [Reading], labels: [Label]) -> Bool {
+  readings.size == labels.size and every at, reading in readings { reading.label() == labels[at] }
+}
+
+spec fn keeps_labels(readings: [Reading], before: [Reading]) -> Bool {
+  readings.size == before.size
+    and every at, reading in readings { reading.label() == before[at].label() }
+}
+
 // Returns a reading for each sample, run by run. Restoring one never changes another's reason.
 pub fn clean(runs: [Run], field: Plane, filters: Filters) -> List<Reading> {
+  claim has_labels(result, labels_of(runs))
+
   var readings = List<Reading>()
-  for at, run in runs { readings.append(separate_passes(at, run, field, filters)) }
+  for at, run in runs {
+    invariant has_labels(readings, labels_of(runs[..at]))
+
+    readings.append(separate_passes(at, run, field, filters))
+  }
+
   measure_overlap(edit readings, runs.size)
   apply_filters(edit readings, filters)
   mark_outliers(edit readings, filters.outlier_factor)
@@ -97,8 +130,12 @@ fn out_of_work(step: Step, filters: Filters) -> Reason? {
 
 // A pass is an unbroken stretch of cutting. A missing flow neither starts one nor ends one.
 fn separate_passes(at: Int, run: Run, field: Plane, filters: Filters) -> List<Reading> {
+  claim has_labels(result, labels_of_run(at, run))
+
   var readings = List<Reading>(), passes = 0, was_cutting = false
   for index, step in track.follow(run.samples, field, run.delay) {
+    invariant has_labels(readings, labels_of_run(at, run)[..index])
+
     reason = out_of_work(step, filters)
     has_grain = step.flow_kg_s.map(flow => flow >= filters.min_flow_kg_s) else was_cutting
     is_cutting = reason is none and has_grain
@@ -120,11 +157,15 @@ fn separate_passes(at: Int, run: Run, field: Plane, filters: Filters) -> List<Re
 
 // Replays all the machines together by the clock, so ground belongs to whichever reached it first.
 fn measure_overlap(edit readings: [Reading], run_count: Int) {
+  claim keeps_labels(readings, old readings)
+
   var by_time = List.filled_by(readings.size, at => at)
   by_time.sort_by_int(at => readings[at].step.second)
 
   var stubble = Ground(32), latest = List.filled(run_count, 0.0)
   for at in by_time {
+    invariant keeps_labels(readings, old readings)
+
     edit reading = readings[at]
     if reading.reason is not none { continue }
     patches = ground.swept_by(reading.step, reading.width)
@@ -143,8 +184,12 @@ fn measure_overlap(edit readings: [Reading], run_count: Int) {
 }
 
 fn apply_filters(edit readings: [Reading], filters: Filters) {
+  claim keeps_labels(readings, old readings)
+
   var start = 0
   for end in 1..=readings.size {
+    invariant keeps_labels(readings, old readings)
+
     first = (readings[start].run, readings[start].pass)
     if end < readings.size and (readings[end].run, readings[end].pass) == first { continue }
     (began, ended) = (readings[start].step.second, readings[end - 1].step.second)
@@ -172,6 +217,8 @@ fn fault_of(reading: Reading, seconds_in: Int, seconds_left: Int, filters: Filte
 
 // The median is of the readings that every other filter let through.
 fn mark_outliers(edit readings: [Reading], factor: Factor) {
+  claim keeps_labels(readings, old readings)
+
   var yields =
     readings.filter_map(reading => if reading.reason is none { reading.kg_per_m2() } else { none })
   yields.sort()

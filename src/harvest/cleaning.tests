@@ -86,3 +86,18 @@ test "every sample gives one reading, and restoring one changes nothing else" (
   after[at].is_restored = false
   expect after == before
 }
+
+test "with several machines, each reading is its own sample's, and restoring changes no verdict" (
+  machines: [(List<drive.Move>, List<u8>); 3],
+) {
+  var runs = machines.map(((moves, _)) => drive.wander(moves).run())
+  before = clean(runs, drive.field(), Filters {})
+  expect before.map(reading => (reading.step.second, reading.step.to.at))
+    == runs.flat_map(run => run.samples.map(sample => {
+      (sample.second(), drive.field().locate(sample.latitude, sample.longitude))
+    }))
+
+  for at, (_, chosen) in machines { runs[at].restored.extend(chosen.map(number => Int(number))) }
+  after = clean(runs, drive.field(), Filters {})
+  expect after.map(reading => Reading { ..reading, is_restored: false }) == before
+}
