@@ -119,6 +119,11 @@ pub fn Inputs.grid_from(self, readings: [Reading]) -> Grid {
       == scale.standard_kg(@tickets.values(), @settings.standard_moisture_percent)
   }
 
+  claim if succeeds {
+    result.cells.sum(cell => cell.area_m2)
+      == SpecSet.of(readings.flat_map(grid.harvested_by)).size()
+  }
+
   if @tickets.is_empty() {
     fail error.conflict("The batch has no scale tickets.", code: "no_tickets")
   }

@@ -1,7 +1,7 @@
 // Turns cleaned readings into a grid of yields that adds up to the weighed grain.
 import server/store
 import ./cleaning { Reading }
-import ./ground { CellSize, Ground, Square }
+import ./ground { CellSize, Ground, Patch, Square }
 
 // The most land that a grid's cells may span, cut or not. It bounds the memory that a grid takes.
 pub const max_hectares = 2000
@@ -33,17 +33,56 @@ fn Tally.add(edit self, other: Tally) {
 pub type Survey { pub readonly ground: Ground, tallies: Map<Square, Tally>, whole: Tally }
 
 // Ground is harvested if a combine was cutting there, whether or not its reading was good, since
-// that grain went over the scale too. Only the readings that are used say how much grew there.
+// that grain went over the scale too. A reading that's used has at least the patch that it's on.
+pub fn harvested_by(reading: Reading) -> List<Patch> {
+  spec swept = ground.swept_by(reading.step, reading.width)
+  spec is_discarded = reading.reason is not none and not reading.is_restored
+  claim if is_discarded and reading.pass is none {
+    result.is_empty()
+  } else if is_discarded or not swept.is_empty() {
+    result == swept
+  } else {
+    result == [ground.patch_at(reading.step.to.at)]
+  }
+
+  if reading.pass is none and not reading.is_used() { return [] }
+  patches = ground.swept_by(reading.step, reading.width)
+  if reading.is_used() and patches.is_empty() { return [ground.patch_at(reading.step.to.at)] }
+  patches
+}
+
+// Only the readings that are used say how much grew on the harvested ground.
 pub fn survey(readings: [Reading], cell_size: CellSize) -> Survey {
+  spec harvested = readings.flat_map(harvested_by)
+
+  // The ground is what the readings harvested, and a patch counts once however many of them did.
+  claim if succeeds {
+    every patch: Patch { result.ground.is_cut(patch) == harvested.has(patch) }
+  }
+
+  claim if succeeds { result.ground.patches_cut() == SpecSet.of(harvested).size() }
+
   var found = Survey { ground: Ground(cell_size), tallies: Map(), whole: Tally {} }
-  for reading in readings {
-    if reading.pass is none and not reading.is_used() { continue }
-    var patches = ground.swept_by(reading.step, reading.width)
-    if reading.is_used() and patches.is_empty() {
-      patches.push(ground.patch_at(reading.step.to.at))
+  spec var seen: [Patch] = []
+  for at, reading in readings {
+    invariant every earlier in readings[..at] { harvested_by(earlier) returns _ }
+    invariant seen == readings[..at].flat_map(harvested_by)
+    invariant every patch: Patch { found.ground.is_cut(patch) == seen.has(patch) }
+    invariant found.ground.patches_cut() == SpecSet.of(seen).size()
+
+    spec before = seen
+    patches = harvested_by(reading)
+    for done, patch in patches {
+      invariant seen == before + patches[..done]
+      invariant every other: Patch { found.ground.is_cut(other) == seen.has(other) }
+      invariant found.ground.patches_cut() == SpecSet.of(seen).size()
+
+      found.ground.cut(patch)
+      proof counts_once(seen, patch)
+      spec seen = seen + [patch]
     }
 
-    for patch in patches { found.ground.cut(patch) }
+    prove readings[..at + 1].flat_map(harvested_by) == before + patches
     if found.ground.squares.size * cell_size * cell_size > max_hectares * 10_000 {
       fail Refusal.too_large
     }
@@ -58,6 +97,11 @@ pub fn survey(readings: [Reading], cell_size: CellSize) -> Survey {
   }
 
   found
+}
+
+proof fn counts_once(seen: [Patch], patch: Patch) {
+  claim SpecSet.of(seen + [patch]).size()
+    == SpecSet.of(seen).size() + if seen.has(patch) { 0 } else { 1 }
 }
 
 // The cell's grain by the sensors. Ground that no used reading measured is given the yield of the
@@ -80,7 +124,7 @@ fn Survey.sensed_kg(self, cell: Cell) -> F64 {
 }
 
 fn Survey.cells(self) -> List<Cell> {
-  claim result.sum(cell => cell.area_m2) == @ground.area_m2()
+  claim result.sum(cell => cell.area_m2) == @ground.patches_cut()
   claim every cell in result { 0 <= cell.area_m2 <= @ground.size * @ground.size }
   claim has_no_repeats(result)
 
@@ -88,6 +132,7 @@ fn Survey.cells(self) -> List<Cell> {
     Cell { square, area_m2: flags.count(is_set => is_set), is_estimated: not @tallies.has(square) }
   })
 
+  prove cells.sum(cell => cell.area_m2) == @ground.patches_cut()
   cells.sort_by(cell => cell.square)
   cells
 }
@@ -112,7 +157,9 @@ pub fn Survey.scaled_to(self, total_kg: Size) -> Grid {
     every cell in result.cells { cell.area_m2 <= result.cell_size * result.cell_size }
   }
 
-  claim if succeeds { result.cells.sum(cell => cell.area_m2) == @ground.area_m2() }
+  claim if succeeds {
+    result.cells.sum(cell => cell.area_m2) == @ground.patches_cut()
+  }
 
   if @tallies.is_empty() { fail Refusal.no_grain }
   cells = @cells()

@@ -18,7 +18,7 @@ pub type Ground { pub readonly size: CellSize, pub readonly squares: Map<Square,
   claim every _, flags in @squares { flags.size == @size * @size }
 
 pub fn Ground.new(size: CellSize) -> Ground {
-  claim result.size == size and result.area_m2() == 0
+  claim result.size == size and result.patches_cut() == 0
   claim every patch: Patch { not result.is_cut(patch) }
 
   Ground { size, squares: Map() }
@@ -36,7 +36,13 @@ pub fn Ground.is_cut(self, patch: Patch) -> Bool {
   @squares.get(@square_of(patch)) is some(flags) and flags[@flag_of(patch)]
 }
 
+pub spec fn Ground.patches_cut(self) -> Int {
+  @squares.values().sum(flags => flags.count(is_set => is_set))
+}
+
 pub fn Ground.area_m2(self) -> Int {
+  claim result == @patches_cut()
+
   @squares.values().sum(flags => flags.count(is_set => is_set))
 }
 
@@ -45,7 +51,7 @@ pub fn Ground.cut(edit self, patch: Patch) {
   claim every other: Patch { other == patch or @is_cut(other) == (old self).is_cut(other) }
 
   // Ground counts the first time that it's crossed, and never again.
-  claim @area_m2() == (old self).area_m2() + if (old self).is_cut(patch) { 0 } else { 1 }
+  claim @patches_cut() == (old self).patches_cut() + if (old self).is_cut(patch) { 0 } else { 1 }
 
   (square, flag, patches) = (@square_of(patch), @flag_of(patch), @size * @size)
   edit flags = @squares.get_or_insert_by(square, () => List.filled(patches, false))
