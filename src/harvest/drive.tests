@@ -1,5 +1,6 @@
 // A simulated combine, which writes the log that a real one would.
 import ./cleaning { Run }
+import ./ground { Patch }
 import ./log_file { Flow, Latitude, Longitude, Sample }
 import ./plane { Plane, Point }
 
@@ -98,4 +99,14 @@ pub fn wander(moves: [Move]) -> Combine {
 pub fn Combine.csv(self) -> Text {
   rows = @samples().map(row => "{row.time},{row.latitude},{row.longitude},{row.flow_kg_s}\n")
   "time,latitude,longitude,flow_kg_s\n{rows.join("")}"
+}
+
+pub fn centre_of(patch: Patch) -> Point {
+  Point { east: F64(patch.east) + 0.5, north: F64(patch.north) + 0.5 }
+}
+
+// Returns the patches within 80 m of the origin whose centres pass the test.
+pub fn patches_where(is_inside: fn(Point) -> Bool) -> Set<Patch> {
+  all = List.filled_by(160 * 160, at => Patch { east: at % 160 - 80, north: at / 160 - 80 })
+  Set.of(all.filter(patch => is_inside(centre_of(patch))))
 }

@@ -107,3 +107,27 @@ test "however the machines drive, the area is the set of patches that they cut" 
   expect grid.area_m2() == patches.size and grid.total_kg() == total_kg
   expect grid.cells.map(cell => cell.square).is_sorted()
 }
+
+test "a restored turn adds the half circle that the header swung through" {
+  var combine = Combine(0.1, 0.2)
+  combine.bearing = each(0.0, 20.0, 45.0, 110.0)
+  combine.cut(20, 1.0)
+  combine.turn(each(1.0, -1.0))
+  combine.cut(20, 1.0)
+  run = Run { ..combine.run(), restored: Set.of(List.filled_by(46, at => at + 2)) }
+  found = survey(cleaning.clean([run], drive.field(), Filters {}), 10)
+  cut = drive.patches_where(centre => found.ground.is_cut(ground.patch_at(centre)))
+
+  // The header's inner tip runs up the line between the two passes, pivots, and comes back down it.
+  pivot = combine.path[26].minus(combine.path[26].minus(combine.path[20]).times(0.5))
+  up = combine.path[1].minus(combine.path[0]).times(0.5)
+
+  // The log has only six points of the turn, so each tip is placed to within 30 cm.
+  [inner, outer] = [-0.3, 0.3].map(slack => drive.patches_where(centre => {
+    way = centre.minus(pivot)
+    aside = if way.dot(up) > 0.0 { way.length() } else { way.cross(up).abs() }
+    way.dot(up) > -40.0 and -slack < aside < 8.0 + slack
+  })) else panic("there are two")
+
+  expect cut.has_all(inner) and outer.has_all(cut)
+}

@@ -1,6 +1,6 @@
 // Which ground has been cut, a square metre at a time.
 import ./plane { Point }
-import ./track { Step }
+import ./track { Pose, Step }
 
 // In metres. `WidthM` is the width of the header.
 pub type CellSize = Int where 5 <= it <= 50
@@ -66,29 +66,50 @@ fn whole(metres: F64) -> Int {
   metres.floor().to_int() else panic("a place on Earth is finite")
 }
 
+// Whether the header passed over this point going forward. `half` is half of its width.
+fn passes_over(from: Pose, to: Pose, half: F64, point: Point) -> Bool {
+  (was_ahead, is_behind) =
+    (point.minus(from.at).dot(from.heading), to.at.minus(point).dot(to.heading))
+  if was_ahead <= 0.0 or is_behind < 0.0 { return false }
+
+  // Measure from where the combine was as its header drew level with the point.
+  moved = to.at.minus(from.at).times(was_ahead / (was_ahead + is_behind))
+  aside = point.minus(from.at).minus(moved)
+
+  // Only one tip is included, so two lanes that just touch don't share a point.
+  (distance_squared, is_on_left) = (aside.dot(aside), aside.cross(to.heading) < 0.0)
+  distance_squared < half * half or (distance_squared == half * half and is_on_left)
+}
+
 // Returns the patches whose centres the header passed over. A step begins on the very line where
-// the one before it ended, so along a pass no patch is missed or taken twice.
+// the one before it ended, so while the whole header goes forward, no patch is missed or taken
+// twice.
 pub fn swept_by(step: Step, width: WidthM) -> List<Patch> {
   from = step.from else return []
   (to, half) = (step.to, width / 2.0)
+
+  // As the header swings, it can reach out further than it does at either end of the step.
+  swing = to.heading.minus(from.heading).length() * (half + step.metres())
   margin = Point {
-    east: half * max(from.heading.north.abs(), to.heading.north.abs()) + 1.0,
-    north: half * max(from.heading.east.abs(), to.heading.east.abs()) + 1.0,
+    east: min(half * to.heading.north.abs() + swing, half),
+    north: min(half * to.heading.east.abs() + swing, half),
   }
 
+  south_west = patch_at(Point {
+    east: min(from.at.east, to.at.east) - margin.east,
+    north: min(from.at.north, to.at.north) - margin.north,
+  })
+
+  north_east = patch_at(Point {
+    east: max(from.at.east, to.at.east) + margin.east,
+    north: max(from.at.north, to.at.north) + margin.north,
+  })
+
   var patches = List<Patch>()
-  for north in whole(min(from.at.north, to.at.north) - margin.north)..=whole(
-    max(from.at.north, to.at.north) + margin.north
-  ) {
-    for east in whole(min(from.at.east, to.at.east) - margin.east)..=whole(
-      max(from.at.east, to.at.east) + margin.east
-    ) {
+  for north in south_west.north..=north_east.north {
+    for east in south_west.east..=north_east.east {
       centre = Point { east: F64(east) + 0.5, north: F64(north) + 0.5 }
-      is_between =
-        centre.minus(from.at).dot(from.heading) > 0.0 and centre.minus(to.at).dot(to.heading) <= 0.0
-      if is_between and -half <= centre.minus(to.at).cross(to.heading) < half {
-        patches.push(Patch { east, north })
-      }
+      if passes_over(from, to, half, centre) { patches.push(Patch { east, north }) }
     }
   }
 

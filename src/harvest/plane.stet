@@ -13,6 +13,10 @@ pub fn Point.minus(self, other: Point) -> Point {
   Point { east: @east - other.east, north: @north - other.north }
 }
 
+pub fn Point.times(self, factor: F64) -> Point {
+  Point { east: @east * factor, north: @north * factor }
+}
+
 pub fn Point.dot(self, other: Point) -> F64 { @east * other.east + @north * other.north }
 pub fn Point.cross(self, other: Point) -> F64 { @east * other.north - @north * other.east }
 pub fn Point.length(self) -> F64 { @dot(self).sqrt() }
