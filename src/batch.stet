@@ -190,6 +190,13 @@ pub fn Batch.accept(edit self, previewed: Int) {
 
 // This makes a new revision, so that an approval which arrives late can't undo it.
 pub fn Batch.reopen(edit self) {
+  claim succeeds == old @is_accepted
+  claim if fails { identical(self, old self) }
+  claim if succeeds {
+    @revision > old @revision
+      and identical(self, Batch { ..old self, is_accepted: false, revision: @revision })
+  }
+
   if not @is_accepted {
     fail error.conflict("The batch hasn't been accepted.", code: "not_accepted")
   }

@@ -1,6 +1,7 @@
 // The rules that every change to the stored data has to pass, whichever route made it. A rule with
 // a message is one that a request may run into, and gets 409. Any other is for the day that a route
-// has a bug, and gets 500.
+// has a bug, and gets 500. Those in `check_change` are only checked. `State.rules` has the others,
+// which are also proved for every route.
 import server/private_rows { Private }
 import server/saved_state { Tx }
 import ./batch { Batch, Inputs }
@@ -171,16 +172,37 @@ fn has_right_grid(state: State, key: (Text, Text)) -> Bool {
 }
 
 fn check_acceptance(before: State, after: State, edit tx: Tx) {
-  stays = after.batches.all_changes(before.batches, (_, old_row, new_row) => {
-    was = old_row else return true
-    not contents(was).is_accepted
-      or (new_row is some(now) and contents(now).inputs == contents(was).inputs)
-  })
-
-  grid_stays = after.grids.all_changes(before.grids, (_, was, now) => was is none or now is none)
-  tx.guard_rule("an accepted batch stays as it is until it's reopened", stays and grid_stays)
-
   adds_up = after.batches.all_changes(before.batches, (key, _, _) => has_right_grid(after, key))
     and after.grids.all_changes(before.grids, (key, _, _) => has_right_grid(after, key))
   tx.guard_rule("an accepted batch has a grid that adds up to its tickets", adds_up)
+}
+
+// Whether the only change to an accepted batch is to reopen it, and no grid is edited.
+pub fn keeps_accepted(before: State, after: State) -> Bool {
+  batch_stays = after.batches.all_changes(before.batches, (_, old_row, new_row) => {
+    was = old_row else return true
+    if not contents(was).is_accepted { return true }
+    now = new_row else return false
+    not contents(now).is_accepted and contents(now).inputs == contents(was).inputs
+  })
+
+  batch_stays and after.grids.all_changes(before.grids, (_, was, now) => was is none or now is none)
+}
+
+// `==` ignores the order of the logs, which settles a tie between two machines.
+fn is_same_revision(was: Batch, now: Batch) -> Bool {
+  is_reopened = was.is_accepted and not now.is_accepted
+  now.revision == was.revision
+    and now.field == was.field
+    and now.inputs == was.inputs
+    and now.inputs.logs.keys() == was.inputs.logs.keys()
+    and not is_reopened
+}
+
+pub fn revisions_rise(before: State, after: State) -> Bool {
+  after.batches.all_changes(before.batches, (_, old_row, new_row) => {
+    (some(was), some(now)) = (old_row, new_row) else return true
+    contents(now).revision > contents(was).revision
+      or is_same_revision(contents(was), contents(now))
+  })
 }

@@ -233,3 +233,46 @@ test "an accepted batch stays as it is until it's reopened" {
   expect broken_rule(start, "ann", state => put_batch(edit state, stored_batch(farm_with_log())))
     == rule
 }
+
+const by_revision = "a batch that's changed or reopened gets a higher revision"
+
+test "a revision isn't used again for other inputs, and doesn't go back" {
+  var start = farm_with_log(), other = farm_with_log()
+  revise(edit start, inputs => { inputs.settings.cell_size_m = 5 })
+  expect broken_rule(start, "ann", state => put_batch(edit state, stored_batch(other)))
+    == by_revision
+  revise(edit other, inputs => { inputs.settings.cell_size_m = 20 })
+  expect broken_rule(start, "ann", state => put_batch(edit state, stored_batch(other)))
+    == by_revision
+  revise(edit other, inputs => { inputs.settings.cell_size_m = 25 })
+  expect broken_rule(start, "ann", state => put_batch(edit state, stored_batch(other))) == ""
+}
+
+test "logs in another order are another revision" {
+  var start = farm_with_log()
+  add_log(edit start, "second", "ann")
+  var other = copy start
+  revise(edit start, _ => {})
+  revise(edit other, inputs => {
+    first = inputs.logs.swap_remove("first") else panic("there's a first log")
+    inputs.logs["first"] = first
+  })
+
+  expect broken_rule(start, "ann", state => put_batch(edit state, stored_batch(other)))
+    == by_revision
+}
+
+test "reopening a batch gives it a higher revision" {
+  var start = weighed_farm()
+  mark_accepted(edit start)
+  put_grid(edit start, 10, 1000)
+  var reopened = stored_batch(start)
+  reopened.reopen()
+  (batch, expected) = each((reopened, ""), (stored_batch(weighed_farm()), by_revision))
+  broken = broken_rule(start, "ann", state => {
+    put_batch(edit state, batch)
+    state.grids.remove(("home", "wheat"))
+  })
+
+  expect broken == expected
+}

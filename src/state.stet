@@ -52,5 +52,19 @@ pub State is saved_state.Stored {
   keeps_members = true
 
   // This runs after every change, whichever route made it. If a rule is broken, nothing is saved.
-  fn rules(before: State, after: State, edit tx: Tx) { rules.check_change(before, after, edit tx) }
+  fn rules(before: State, after: State, edit tx: Tx) {
+    kept_accepted = tx.keeps_rule(
+      "an accepted batch stays as it is until it's reopened",
+      rules.keeps_accepted(before, after),
+    )
+    proved require kept_accepted
+
+    rules.check_change(before, after, edit tx)
+
+    kept_revisions = tx.keeps_rule(
+      "a batch that's changed or reopened gets a higher revision",
+      rules.revisions_rise(before, after),
+    )
+    proved require kept_revisions
+  }
 }

@@ -65,7 +65,7 @@ fn create(caller: SignedIn<Text>, request: Request, farm: Str, new: NewBatch) ->
       fail error.conflict("That field already has a batch for that season.", code: "batch_exists")
     }
 
-    save(edit state, viewer, id, batch)
+    state.batches.insert(viewer.key(id), Private(farm, batch))
     Created(reply(id, batch)).respond()
   })
 }
