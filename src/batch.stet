@@ -113,7 +113,7 @@ pub fn Inputs.standard_kg(self) -> Int {
 }
 
 // `readings` are those of these logs, once they've been cleaned.
-pub fn Inputs.grid_from(self, readings: [Reading]) -> Grid {
+fn Inputs.grid_from(self, readings: [Reading]) -> Grid {
   claim if succeeds {
     result.cells.sum(cell => cell.kg)
       == scale.standard_kg(@tickets.values(), @settings.standard_moisture_percent)
@@ -135,6 +135,24 @@ pub fn Inputs.grid_from(self, readings: [Reading]) -> Grid {
       :too_large =>
         error.conflict("The cells span over {grid.max_hectares} hectares.", code: "too_large")
     }
+  }
+}
+
+// A grid that's waiting to be accepted, with the weights that it was scaled to.
+pub type Draft { pub readonly grid: Grid, tickets: List<Ticket>, standard: Moisture }
+  claim @grid.cells.sum(cell => cell.kg) == scale.standard_kg(@tickets, @standard)
+
+pub fn Draft.is_for(self, inputs: Inputs) -> Bool {
+  @tickets == inputs.tickets.values() and @standard == inputs.settings.standard_moisture_percent
+}
+
+pub fn Inputs.draft_from(self, readings: [Reading]) -> Draft {
+  claim if succeeds { result.is_for(self) }
+
+  Draft {
+    grid: @grid_from(readings),
+    tickets: @tickets.values(),
+    standard: @settings.standard_moisture_percent,
   }
 }
 

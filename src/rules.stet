@@ -15,7 +15,6 @@ pub fn check_change(before: State, after: State, edit tx: Tx) {
   check_fields(before, after, edit tx)
   check_batches(before, after, edit tx)
   check_samples(before, after, edit tx)
-  check_acceptance(before, after, edit tx)
 }
 
 // The rules have to read every farm's rows.
@@ -171,11 +170,21 @@ fn has_right_grid(state: State, key: (Text, Text)) -> Bool {
     and contents(grid).total_kg() == batch.inputs.standard_kg()
 }
 
-fn check_acceptance(before: State, after: State, edit tx: Tx) {
-  adds_up = after.batches.all_changes(before.batches, (key, _, _) => has_right_grid(after, key))
+pub fn grids_add_up(before: State, after: State) -> Bool {
+  after.batches.all_changes(before.batches, (key, _, _) => has_right_grid(after, key))
     and after.grids.all_changes(before.grids, (key, _, _) => has_right_grid(after, key))
-  tx.guard_rule("an accepted batch has a grid that adds up to its tickets", adds_up)
 }
+
+// Whether every grid in the store belongs to an accepted batch.
+pub spec fn has_no_stray_grid(state: State) -> Bool {
+  every key: (Text, Text) {
+    if state.grids.row(key) is not none {
+      state.batches.row(key) is some(stored) and contents(stored).is_accepted
+    }
+  }
+}
+
+pub proof fn new_state_has_no_stray_grid() { claim has_no_stray_grid(State {}) }
 
 // Whether the only change to an accepted batch is to reopen it, and no grid is edited.
 pub fn keeps_accepted(before: State, after: State) -> Bool {

@@ -61,6 +61,13 @@ pub State is saved_state.Stored {
 
     rules.check_change(before, after, edit tx)
 
+    adds_up = rules.grids_add_up(before, after)
+    tx.guard_rule("an accepted batch has a grid that adds up to its tickets", adds_up)
+    if not tx.skips_proof {
+      proved require if rules.has_no_stray_grid(before) { adds_up }
+      proved require if rules.has_no_stray_grid(before) { rules.has_no_stray_grid(after) }
+    }
+
     kept_revisions = tx.keeps_rule(
       "a batch that's changed or reopened gets a higher revision",
       rules.revisions_rise(before, after),

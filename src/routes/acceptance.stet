@@ -40,14 +40,16 @@ fn accept(
     viewer = access.viewer_for(state, caller, farm, :manage)
     if not batches.find(state, viewer, batch).is_open_at(approval.revision) { return none }
     cleaned = review.clean(state, viewer, batch)
-    some(cleaned.batch.inputs.grid_from(cleaned.readings))
+    some(cleaned.batch.inputs.draft_from(cleaned.readings))
   })
 
   database.write(request, caller, (state, tx) => {
     viewer = access.writer_for(state, tx, farm, :manage)
     var accepted = batches.find(state, viewer, batch)
     accepted.accept(approval.revision)
-    state.grids.insert(viewer.key(batch), Private(farm, made else fail changed_since_preview()))
+    draft = made else fail changed_since_preview()
+    if not draft.is_for(accepted.inputs) { panic("a revision's tickets never change") }
+    state.grids.insert(viewer.key(batch), Private(farm, draft.grid))
     batches.save(edit state, viewer, batch, accepted)
     http.json_of(200, batches.reply(batch, accepted))
   })
