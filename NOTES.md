@@ -39,6 +39,8 @@
   Grain that's drier than the standard is adjusted up. Entering a ticket's number again replaces it.
 - A batch can't be accepted without a ticket, or without grain in a used reading. Once accepted, it
   can't be removed until it's reopened.
+- An operator isn't shown a batch's `revision`, since it would count the tickets. They do see whether
+  it's accepted, and so that it has at least one.
 - An invitation works once, for a week. All of a farm's invitations end when anyone leaves it. To change
   someone's role, remove them and invite them again. A farm always keeps a manager.
 - Quotas: a log has at most 100,000 readings and 20 MiB. A batch has 500 logs, 500,000 readings and

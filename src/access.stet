@@ -72,6 +72,9 @@ pub fn Viewer.open<T: Copy + Owned>(self, row: Private<T>?) -> T {
   error.found(stored.read(@reader))
 }
 
+// A batch's revision counts the changes to its tickets, so it would give away the number of loads.
+pub fn Viewer.sees_revisions(self) -> Bool { may(@role, :manage) }
+
 // Anyone may take back what's their own, such as their place on the farm. A manager may take back
 // anyone's.
 pub fn Viewer.permit_removal(self, belongs_to: Str) {

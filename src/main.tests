@@ -423,6 +423,46 @@ test "whatever fails, what was acknowledged is kept, and a retry does nothing tw
   })
 }
 
+// Returns the status and the body of each reply, as the operator reads all that they can, tries to
+// change the tickets, and supplies a log and takes it back.
+fn Crew.seen_by_operator(self, batch: Str) -> List<Text> {
+  of_farm = ["people", "fields", "batches"].map(name => "{@farm}/{name}")
+  of_batch = ["logs", "tickets", "preview", "readings", "grid"].map(name => "{batch}/{name}")
+  var replies = (of_farm + of_batch).map(path => @operator.get(path))
+  replies.extend([@operator.get("/farms"), @operator.get(batch)])
+  for number in ["ann-1", "A2"] {
+    replies.push(weigh(@operator, batch, number, 900, 18))
+    replies.push(@operator.delete("{batch}/tickets/{number}"))
+  }
+
+  replies.push(@operator.post("{batch}/accept", `{"revision":4}`))
+  uploaded = upload(@operator, batch, "blue", one_pass(40.0, 0, 1.0))
+  log = uploaded.text_at("id")
+  replies.extend([uploaded, @operator.delete("{batch}/logs/{log}")])
+  replies.map(reply => "{reply.status()} {reply.body.replace(log, "LOG")}")
+}
+
+test "an operator can't tell that a ticket was entered, corrected or removed" with scenarios {
+  with_server(() => {
+    crew = start_farm("ann")
+    (batch, manager) = (crew.harvest(), crew.manager)
+    before = crew.seen_by_operator(batch)
+    for (kg, moisture) in [(900, 18), (25_000, 12)] {
+      expect weigh(manager, batch, "A2", kg, moisture).status() == 200
+      expect crew.seen_by_operator(batch) == before
+    }
+
+    for number in ["A2", "ann-1"] {
+      expect manager.delete("{batch}/tickets/{number}").status() == 204
+      expect crew.seen_by_operator(batch) == before
+    }
+
+    // A manager still sees the revision, which has counted all of those changes.
+    expect manager.get(batch).int_at("revision") == 18
+    expect manager.get("{crew.farm}/batches").int_at("items.0.revision") == 18
+  })
+}
+
 // Makes one farm for the next two tests, which find each route by themselves. If they can't make a
 // request work, send that route one here.
 fn set_up_customer(name: Str) -> Customer {

@@ -51,7 +51,7 @@ fn accept(
     if not draft.is_for(accepted.inputs) { panic("a revision's tickets never change") }
     state.grids.insert(viewer.key(batch), Private(farm, draft.grid))
     batches.save(edit state, viewer, batch, accepted)
-    http.json_of(200, batches.reply(batch, accepted))
+    http.json_of(200, batches.reply(viewer, batch, accepted))
   })
 }
 
@@ -62,7 +62,7 @@ fn reopen(caller: SignedIn<Text>, request: Request, farm: Str, batch: Str) -> Re
     reopened.reopen()
     state.grids.remove(viewer.key(batch))
     batches.save(edit state, viewer, batch, reopened)
-    http.json_of(200, batches.reply(batch, reopened))
+    http.json_of(200, batches.reply(viewer, batch, reopened))
   })
 }
 

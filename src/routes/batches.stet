@@ -44,14 +44,21 @@ pub data BatchReply is Json {
   id: Text,
   field: Text,
   season: Text,
-  revision: Int,
+  revision: Int?,  // left out for an operator
   is_accepted: Bool,
   settings: Settings,
 }
 
-pub fn reply(id: Str, batch: Batch) -> BatchReply {
+pub fn reply(viewer: Viewer, id: Str, batch: Batch) -> BatchReply {
   Batch { field, season, revision, is_accepted, inputs } = batch
-  BatchReply { id, field, season, revision, is_accepted, settings: inputs.settings }
+  BatchReply {
+    id,
+    field,
+    season,
+    revision: if viewer.sees_revisions() { revision } else { none },
+    is_accepted,
+    settings: inputs.settings,
+  }
 }
 
 data NewBatch is Json { field: Name, season: Name, settings: Settings }
@@ -66,7 +73,7 @@ fn create(caller: SignedIn<Text>, request: Request, farm: Str, new: NewBatch) ->
     }
 
     state.batches.insert(viewer.key(id), Private(farm, batch))
-    Created(reply(id, batch)).respond()
+    Created(reply(viewer, id, batch)).respond()
   })
 }
 
@@ -74,15 +81,21 @@ fn list(caller: SignedIn<Text>, request: Request, farm: Str, wanted: Wanted) -> 
   database.read(request, state => {
     viewer = access.viewer_for(state, caller, farm, :work)
     rows = state.batches.all().under(farm)
-    Page(rows.page(wanted.from, wanted.limit, ((_, id), stored) => reply(id, viewer.open(stored))))
+    Page(
+      rows.page(
+        wanted.from,
+        wanted.limit,
+        ((_, id), stored) => reply(viewer, id, viewer.open(stored)),
+      )
+    )
   })
 }
 
 fn show(caller: SignedIn<Text>, request: Request, farm: Str, batch: Str) -> BatchReply {
-  database.read(
-    request,
-    state => reply(batch, find(state, access.viewer_for(state, caller, farm, :work), batch)),
-  )
+  database.read(request, state => {
+    viewer = access.viewer_for(state, caller, farm, :work)
+    reply(viewer, batch, find(state, viewer, batch))
+  })
 }
 
 fn change_settings(
@@ -98,7 +111,7 @@ fn change_settings(
       inputs.settings = patch.applied_to(inputs.settings)
     })
 
-    http.json_of(200, reply(batch, revised))
+    http.json_of(200, reply(viewer, batch, revised))
   })
 }
 
