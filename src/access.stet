@@ -5,7 +5,7 @@ import server/http
 import server/private_rows { Private, Reader }
 import server/saved_state { Tx }
 import ./farm { Role }
-import ./state { State }
+import ./state { Farms, State }
 
 // `work` is seeing the farm's fields and batches, and supplying logs. `manage` is all the rest.
 pub type Action = work | manage
@@ -20,10 +20,10 @@ table may(role: Role, action: Action) -> Bool {
 pub check Viewer { reader: Reader, member: Text, pub readonly role: Role }
 
 // Someone else's farm gets 404, as if it didn't exist.
-fn admit(state: State, member: Str, farm_id: Str, action: Action) -> Viewer {
+fn admit(farms: Farms, member: Str, farm_id: Str, action: Action) -> Viewer {
   claim if succeeds { result.reader.owner == farm_id and result.member == member }
   claim if succeeds {
-    state.farms.row(farm_id) is some(stored)
+    farms.row(farm_id) is some(stored)
       and stored.read(result.reader) is some(farm)
       and farm.people.get(member) == some(result.role)
   }
@@ -31,7 +31,7 @@ fn admit(state: State, member: Str, farm_id: Str, action: Action) -> Viewer {
   claim if succeeds and action is :manage { result.role is :manager }
 
   reader = private_rows.read_as(farm_id)
-  stored = error.found(state.farms.get(farm_id))
+  stored = error.found(farms.get(farm_id))
   role = error.found(stored.read(reader)?.people.get(member))
   if not may(role, action) {
     fail error.forbidden("Only a manager can do that.", code: "not_manager")
@@ -46,12 +46,12 @@ pub fn viewer_for(
   farm_id: Str,
   action: Action,
 ) -> Viewer {
-  admit(state, caller.id, farm_id, action)
+  admit(state.farms, caller.id, farm_id, action)
 }
 
 // The same inside a change, for the member that the change is made for.
 pub fn writer_for(state: State, tx: Tx, farm_id: Str, action: Action) -> Viewer {
-  admit(state, tx.user_id, farm_id, action)
+  admit(state.farms, tx.user_id, farm_id, action)
 }
 
 // Adds the member that the change is for to the farm. A code that doesn't work gets 404, as a farm

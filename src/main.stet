@@ -13,6 +13,7 @@ import server/private_rows
 import server/saved_state
 import server/saved_state_disk
 import ./access
+import ./privacy
 import ./routes/acceptance
 import ./routes/accounts
 import ./routes/batches

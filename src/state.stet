@@ -8,10 +8,12 @@ import ./harvest/grid { Grid }
 import ./harvest/log_file { Sample }
 import ./rules
 
+pub type Farms = store.Table<Text, Private<Farm>, store.InMemory, FarmIndexes>
+
 // Every row is `Private` to its farm, so handlers can only look inside one through access.stet.
 // Every key begins with the farm's id.
 pub type State {
-  pub farms: store.Table<Text, Private<Farm>, store.InMemory, FarmIndexes> = store.Table(),
+  pub farms: Farms = store.Table(),
   pub fields: store.Table<(Text, Text), Private<Field>> = store.Table(),
   pub batches: store.Table<(Text, Text), Private<Batch>, store.OnDisk, BatchIndexes> =
     store.Table(),

@@ -92,10 +92,12 @@ fn list(caller: SignedIn<Text>, request: Request, farm: Str, wanted: Wanted) -> 
 }
 
 fn show(caller: SignedIn<Text>, request: Request, farm: Str, batch: Str) -> BatchReply {
-  database.read(request, state => {
-    viewer = access.viewer_for(state, caller, farm, :work)
-    reply(viewer, batch, find(state, viewer, batch))
-  })
+  database.read(request, state => shown_to(state, caller, farm, batch))
+}
+
+pub fn shown_to(state: State, caller: SignedIn<Text>, farm: Str, batch: Str) -> BatchReply {
+  viewer = access.viewer_for(state, caller, farm, :work)
+  reply(viewer, batch, find(state, viewer, batch))
 }
 
 fn change_settings(

@@ -30,7 +30,7 @@ pub fn add_routes(edit router: http.Router<Text>) {
   })
 }
 
-data LogReply is Json {
+pub data LogReply is Json {
   id: Text,
   machine: Text,
   width_m: F64,
@@ -90,13 +90,15 @@ fn upload(
   })
 }
 
-data Logs is Json { items: List<LogReply> }
+pub data Logs is Json { items: List<LogReply> }
 
 fn list(caller: SignedIn<Text>, request: Request, farm: Str, batch: Str) -> Logs {
-  database.read(request, state => {
-    found = batches.find(state, access.viewer_for(state, caller, farm, :work), batch)
-    Logs { items: found.inputs.logs.map((id, entry) => reply(id, entry)) }
-  })
+  database.read(request, state => shown_to(state, caller, farm, batch))
+}
+
+pub fn shown_to(state: State, caller: SignedIn<Text>, farm: Str, batch: Str) -> Logs {
+  found = batches.find(state, access.viewer_for(state, caller, farm, :work), batch)
+  Logs { items: found.inputs.logs.map((id, entry) => reply(id, entry)) }
 }
 
 // Makes a manager's change to one log.

@@ -6,7 +6,7 @@ import server/verbs { Verbs }
 import /src/access
 import /src/farm { Name }
 import /src/harvest/scale { Moisture, NetKilograms, Ticket }
-import /src/state { database }
+import /src/state { database, State }
 import ./batches
 
 pub fn add_routes(edit router: http.Router<Text>) {
@@ -16,8 +16,8 @@ pub fn add_routes(edit router: http.Router<Text>) {
 }
 
 data Weighed is Json { net_kg: NetKilograms, moisture_percent: Moisture }
-data TicketReply is Json { number: Text, net_kg: Int, moisture_percent: Moisture }
-data Tickets is Json { items: List<TicketReply>, net_kg: Int, standard_kg: Int }
+pub data TicketReply is Json { number: Text, net_kg: Int, moisture_percent: Moisture }
+pub data Tickets is Json { items: List<TicketReply>, net_kg: Int, standard_kg: Int }
 
 fn reply(number: Str, ticket: Ticket) -> TicketReply {
   TicketReply { number, net_kg: ticket.net_kg, moisture_percent: ticket.moisture_percent }
@@ -59,9 +59,11 @@ fn remove(
 }
 
 fn list(caller: SignedIn<Text>, request: Request, farm: Str, batch: Str) -> Tickets {
-  database.read(request, state => {
-    inputs = batches.find(state, access.viewer_for(state, caller, farm, :manage), batch).inputs
-    items = inputs.tickets.map((number, ticket) => reply(number, ticket))
-    Tickets { items, net_kg: inputs.net_kg(), standard_kg: inputs.standard_kg() }
-  })
+  database.read(request, state => shown_to(state, caller, farm, batch))
+}
+
+pub fn shown_to(state: State, caller: SignedIn<Text>, farm: Str, batch: Str) -> Tickets {
+  inputs = batches.find(state, access.viewer_for(state, caller, farm, :manage), batch).inputs
+  items = inputs.tickets.map((number, ticket) => reply(number, ticket))
+  Tickets { items, net_kg: inputs.net_kg(), standard_kg: inputs.standard_kg() }
 }
