@@ -68,14 +68,14 @@ fn check_farms(before: State, after: State, edit tx: Tx) {
   tx.guard_rule("farms per founder", founded <= 20, message: "You can start at most 20 farms.")
 }
 
-fn check_fields(before: State, after: State, edit tx: Tx) {
-  by_manager = after.fields.all_changes(before.fields, ((farm_id, _), was, now) => {
-    role_on(before, farm_id, tx.user_id) is some(:manager)
+pub fn fields_change_by_role(before: State, after: State, member: Str) -> Bool {
+  after.fields.all_changes(before.fields, ((farm_id, _), was, now) => {
+    role_on(before, farm_id, member) is some(:manager)
       and (now is none or (was is none and now?.owner == farm_id))
   })
+}
 
-  tx.guard_rule("only a manager adds or removes a field, and it's never edited", by_manager)
-
+fn check_fields(before: State, after: State, edit tx: Tx) {
   has_room = after.fields.all_new_values(
     before.fields,
     row => row.owner,
@@ -96,6 +96,19 @@ fn adds_or_removes_own_logs(was: Batch, now: Batch, member: Str) -> Bool {
     and new_logs.all(
       (id, log) => old_logs.has(id) or (log.uploaded_by == member and log.restored.is_empty())
     )
+}
+
+// The part of `check_batches`' first rule that's proved. It leaves out whose logs may change.
+pub fn batches_change_by_role(before: State, after: State, member: Str) -> Bool {
+  after.batches.all_changes(before.batches, ((farm_id, _), old_row, new_row) => {
+    role = role_on(before, farm_id, member) else return false
+    if role is :manager { return true }
+    (some(old_batch), some(new_batch)) = (old_row, new_row) else return false
+    (was, now) = (contents(old_batch), contents(new_batch))
+    now.is_accepted == was.is_accepted
+      and now.inputs.settings == was.inputs.settings
+      and now.inputs.tickets == was.inputs.tickets
+  })
 }
 
 fn check_batches(before: State, after: State, edit tx: Tx) {

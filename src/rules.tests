@@ -276,3 +276,18 @@ test "reopening a batch gives it a higher revision" {
 
   expect broken == expected
 }
+
+// A wider rule refuses these changes first, so this asks the proved one by itself.
+test "only a manager changes a batch's settings, tickets or acceptance" {
+  before = weighed_farm()
+  var after = copy before
+  match each(0..4) {
+    0 => revise(edit after, inputs => { inputs.settings.cell_size_m = 5 })
+    1 => revise(edit after, inputs => inputs.tickets.clear())
+    2 => mark_accepted(edit after)
+    else => after.batches.remove(("home", "wheat"))
+  }
+
+  expect ["ann", "otto", "eve"].filter(member => batches_change_by_role(before, after, member))
+    == ["ann"]
+}

@@ -61,7 +61,19 @@ pub State is saved_state.Stored {
     )
     proved require kept_accepted
 
+    kept_fields = tx.keeps_rule(
+      "only a manager adds or removes a field, and it's never edited",
+      rules.fields_change_by_role(before, after, tx.user_id),
+    )
+    proved require kept_fields
+
     rules.check_change(before, after, edit tx)
+
+    kept_batches = tx.keeps_rule(
+      "only a manager changes a batch's settings, tickets or acceptance",
+      rules.batches_change_by_role(before, after, tx.user_id),
+    )
+    proved require kept_batches
 
     adds_up = rules.grids_add_up(before, after)
     tx.guard_rule("an accepted batch has a grid that adds up to its tickets", adds_up)
