@@ -148,6 +148,11 @@ fn logs_of(row: Private<Batch>?) -> List<Text> {
   if row is some(stored) { contents(stored).inputs.logs.keys() } else { [] }
 }
 
+fn readings_in(row: Private<Batch>?, log: Str) -> Int? {
+  stored = try row
+  contents(stored).inputs.logs.get(log)?.readings
+}
+
 fn check_samples(before: State, after: State, edit tx: Tx) {
   all_present = after.batches.all_changes(before.batches, ((farm_id, id), _, row) => {
     logs = logs_of(row)
@@ -163,6 +168,22 @@ fn check_samples(before: State, after: State, edit tx: Tx) {
     "samples come and go with their log, and are never edited",
     all_present and all_listed,
   )
+
+  // Only a reading that the log counts can be restored.
+  is_counted = after.samples.all_changes(before.samples, ((farm_id, id, log), _, row) => {
+    stored = row else return true
+    readings_in(after.batches.get((farm_id, id)), log) == contents(stored).size
+  })
+
+  count_stays = after.batches.all_changes(before.batches, ((farm_id, id), was, now) => {
+    stored = now else return true
+    contents(stored).inputs.logs.all((log, entry) => {
+      count = readings_in(was, log) else return after.samples.has((farm_id, id, log))
+      entry.readings == count
+    })
+  })
+
+  tx.guard_rule("a log has as many readings as samples", is_counted and count_stays)
 
   has_room = after.samples.all_new_values(
     before.samples,

@@ -187,6 +187,22 @@ test "samples come and go with their log, and are never edited" {
   ) == rule
 }
 
+test "a log has as many readings as samples" {
+  broken = broken_rule(farm_with_log(), "ann", state => match each(0..3) {
+    0 => revise(edit state, inputs => { inputs.logs["first"].readings = 60 })
+    1 => revise(edit state, inputs => {
+      entry = inputs.logs.swap_remove("first") else panic("there's a first log")
+      inputs.logs["renamed"] = entry
+    })
+    else => {
+      add_log(edit state, "second", "ann")
+      revise(edit state, inputs => { inputs.logs["second"].readings = 60 })
+    }
+  })
+
+  expect broken == "a log has as many readings as samples"
+}
+
 // The batch has a ticket for 1,000 kg.
 fn weighed_farm() -> State {
   var state = farm_with_log()
