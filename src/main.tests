@@ -317,6 +317,64 @@ test "accepting a batch gives a grid that adds up to the adjusted scale weight" 
   })
 }
 
+// Accepts the batch, and returns that figure of each cell. Then reopens it.
+fn Crew.try_grid(self, batch: Str, name: Str) -> List<Int> {
+  expect @manager.post("{batch}/accept", approval(@manager, batch)).status() == 200
+  grid = @manager.get("{batch}/grid")
+  expect @manager.post("{batch}/reopen", "").status() == 200
+  List.filled_by(grid.int_at("cells.size"), at => grid.int_at("cells.{at}.{name}"))
+}
+
+test "correcting a log's delay moves its grain along the pass" with scenarios {
+  with_server(() => {
+    crew = start_farm("ann")
+    (batch, manager) = (crew.open_batch(), crew.manager)
+
+    // The crop starts 20 m along, and doubles at 70 m.
+    var red = Combine(4.0, 0.0)
+    for (seconds, kg_per_m2) in [(10, 0.0), (25, 1.0), (25, 2.0), (10, 0.0)] {
+      red.cut(seconds, kg_per_m2)
+    }
+
+    _ = crew.operator.post("{batch}/logs?machine=red&width_m=8&delay_s=5", red.csv(), :text)
+    _ = weigh(manager, batch, "A1", 1200, 14)
+
+    // A delay that's 5 s short puts it all 10 m too far north.
+    expect crew.try_grid(batch, "row") == List.filled_by(10, at => at + 3)
+    expect manager.get("{batch}/readings?from=36").int_at("items.0.flow_kg_s") == 16
+
+    expect manager.patch(first_log(manager, batch), `{"delay_s":10}`).int_at("width_m") == 8
+    expect crew.try_grid(batch, "row") == List.filled_by(10, at => at + 2)
+    expect crew.try_grid(batch, "kg") == List.filled(5, 80) + List.filled(5, 160)
+    readings = manager.get("{batch}/readings?from=35")
+    expect (readings.int_at("items.0.flow_kg_s"), readings.int_at("items.1.flow_kg_s")) == (16, 32)
+  })
+}
+
+test "correcting a log's width changes its ground, its yield and its overlaps" with scenarios {
+  with_server(() => {
+    crew = start_farm("ann")
+    (batch, manager) = (crew.open_batch(), crew.manager)
+    _ = upload(crew.operator, batch, "red", one_pass(5.0, 0, 1.0))
+    _ = upload(crew.operator, batch, "green", one_pass(14.0, 600, 1.0))
+    _ = weigh(manager, batch, "A1", 1600, 14)
+    red = first_log(manager, batch)
+    expect crew.try_grid(batch, "area_m2")[..2] == [80, 80]
+
+    // Red's grain now grew on half the ground.
+    expect manager.patch(red, `{"width_m":4}`).int_at("delay_s") == 10
+    expect crew.try_grid(batch, "area_m2")[..2] == [40, 80]
+
+    // The first 6 m of each pass are trimmed, and get the yield of the two together.
+    expect crew.try_grid(batch, "kg") == [64, 96] + List.filled(18, 80)
+
+    // Red has now cut 5 m of Green's 8 m.
+    _ = manager.patch(red, `{"width_m":20}`)
+    preview = manager.get("{batch}/preview")
+    expect (preview.int_at("harvested_area_m2"), discarded_by(preview, :overlap)) == (2300, 60)
+  })
+}
+
 test "a batch needs tickets and grain, and has to be as it was previewed" with scenarios {
   with_server(() => {
     crew = start_farm("ann")
@@ -342,6 +400,9 @@ test "an accepted batch can't change until it's reopened" with scenarios {
       weigh(manager, batch, "A2", 100, 14),
       manager.patch("{batch}/settings", `{"cell_size_m":5}`),
       manager.post("{log}/restore", `{"readings":[50]}`),
+      manager.post("{log}/unrestore", `{"readings":[50]}`),
+      manager.patch(log, `{"width_m":4}`),
+      manager.delete("{batch}/tickets/ann-1"),
       manager.delete(log),
       manager.delete(batch),
     ]
