@@ -17,6 +17,7 @@
 3. No reading vanishes. Each one is used, or is discarded with a reason, and I can restore it.
 4. I accept what I previewed, and it stays that way until I reopen it.
 5. Only my farm's people see its data. Operators only supply logs, and a manager decides the rest.
+   An operator can't learn what my tickets say.
 
 ## Other rules
 - A field has one batch for each season. ASCII capitals, and spaces around its name, make no difference.
@@ -28,6 +29,8 @@
   before the delay has passed, has no position and belongs to no reading.
 - A pass is an unbroken stretch of cutting. It ends at a turn, a break in the track, or where the grain
   stops. The few metres on each side of a turn count as the turn.
+- A square metre is cut if the header passed over its centre going forward. In a turn, that's never
+  further from the track than half the header's width.
 - Ground belongs to the machine that cut it first by the logs' clocks. In a tie, it's the earlier upload.
 - A reading that overlaps a little is kept, and its yield is worked out over the ground that was standing.
 - A restored reading keeps its reason, stays restored when the settings change, and changes no other
