@@ -43,8 +43,6 @@ pub fn Preview.new(batch: Batch, readings: [Reading]) -> Preview {
     area == SpecSet.of(readings.flat_map(grid.harvested_by)).size()
   }
 
-  proof reasons_add_up(readings, :discarded)
-  proof reasons_add_up(readings, :restored)
   passes = readings.filter_map(reading => reading.pass.map(pass => (reading.run, pass)))
   Preview {
     revision: batch.revision,
@@ -53,7 +51,7 @@ pub fn Preview.new(batch: Batch, readings: [Reading]) -> Preview {
     restored: readings.count(reading => reading.status() is :restored),
     discarded: readings.count(reading => reading.status() is :discarded),
     passes: Set.of(passes).size,
-    filters: Reason.all.map(reason => effect_of(reason, readings)),
+    filters: effects_on(readings),
     logged_kg: grain_kg(readings, _ => true),
     net_kg: batch.inputs.net_kg(),
     standard_kg: batch.inputs.standard_kg(),
@@ -71,6 +69,17 @@ proof fn reasons_add_up(readings: [Reading], status: Status) {
     == readings.count(reading => reading.status() == status)
 
   if not readings.is_empty() { reasons_add_up(readings[..readings.size - 1], status) }
+}
+
+fn effects_on(readings: [Reading]) -> List<FilterEffect> {
+  claim result.sum(effect => effect.discarded)
+    == readings.count(reading => reading.status() is :discarded)
+  claim result.sum(effect => effect.restored)
+    == readings.count(reading => reading.status() is :restored)
+
+  proof reasons_add_up(readings, :discarded)
+  proof reasons_add_up(readings, :restored)
+  Reason.all.map(reason => effect_of(reason, readings))
 }
 
 fn effect_of(reason: Reason, readings: [Reading]) -> FilterEffect {
