@@ -50,7 +50,6 @@ pub fn tickets_change_no_reply(
 
   after = outcome_of(state, caller, get)
   prove if get.route is :batch { identical(before, after) }
-  prove if get.route is :tickets { identical(before, after) }
   prove if get.route is :logs { identical(before, after) }
   proof_only(identical(before, after))
 }

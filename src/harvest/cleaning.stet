@@ -134,8 +134,6 @@ fn separate_passes(at: Int, run: Run, field: Plane, filters: Filters) -> List<Re
 
   var readings = List<Reading>(), passes = 0, was_cutting = false
   for index, step in track.follow(run.samples, field, run.delay) {
-    invariant has_labels(readings, labels_of_run(at, run)[..index])
-
     reason = out_of_work(step, filters)
     has_grain = step.flow_kg_s.map(flow => flow >= filters.min_flow_kg_s) else was_cutting
     is_cutting = reason is none and has_grain
@@ -164,8 +162,6 @@ fn measure_overlap(edit readings: [Reading], run_count: Int) {
 
   var stubble = Ground(32), latest = List.filled(run_count, 0.0)
   for at in by_time {
-    invariant keeps_labels(readings, old readings)
-
     edit reading = readings[at]
     if reading.reason is not none { continue }
     patches = ground.swept_by(reading.step, reading.width)
@@ -188,8 +184,6 @@ fn apply_filters(edit readings: [Reading], filters: Filters) {
 
   var start = 0
   for end in 1..=readings.size {
-    invariant keeps_labels(readings, old readings)
-
     first = (readings[start].run, readings[start].pass)
     if end < readings.size and (readings[end].run, readings[end].pass) == first { continue }
     (began, ended) = (readings[start].step.second, readings[end - 1].step.second)

@@ -65,6 +65,7 @@ pub fn survey(readings: [Reading], cell_size: CellSize) -> Survey {
   var found = Survey { ground: Ground(cell_size), tallies: Map(), whole: Tally {} }
   spec var seen: [Patch] = []
   for at, reading in readings {
+    // `seen` lists the patches so far, with repeats. The ground has just those, each of them once.
     invariant every earlier in readings[..at] { harvested_by(earlier) returns _ }
     invariant seen == readings[..at].flat_map(harvested_by)
     invariant every patch: Patch { found.ground.is_cut(patch) == seen.has(patch) }

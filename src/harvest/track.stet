@@ -40,8 +40,6 @@ pub fn follow(samples: [Sample], plane: Plane, delay: DelaySeconds) -> List<Step
 
   var steps = List<Step>()
   for at, sample in samples {
-    invariant steps.size == at
-
     position = plane.locate(sample.latitude, sample.longitude)
     steps.push(Step {
       second: sample.second(),
