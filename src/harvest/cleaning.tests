@@ -50,6 +50,17 @@ test "a pass that overlaps a little is kept, and its yield is of the ground that
     == "1 track_break, 60 overlap"
 }
 
+test "a slow pass that overlaps by a quarter is kept, though it's 2° off north" {
+  combines = [(0.0, 0, 1.0), (6.0, 600, 0.75)].map(((east, start_second, kg_per_m2)) => {
+    var combine = Combine(east, 0.0)
+    (combine.bearing, combine.speed_m_s, combine.start_second) = (2.0, 0.6, start_second)
+    combine.cut(200, kg_per_m2)
+    combine
+  })
+
+  expect outline(cleaned(combines), 1) == "1 track_break, 3 pass_start, 197 kept, 10 flow_missing"
+}
+
 test "speed, spikes and stray positions each have their reason" {
   var combine = Combine(0.0, 0.0)
   for (speed, kg_per_m2) in [
