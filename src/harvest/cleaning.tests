@@ -1,3 +1,4 @@
+import random
 import ./drive { Combine, one_pass }
 
 fn cleaned(combines: [Combine], filters: Filters = Filters {}) -> List<Reading> {
@@ -59,6 +60,24 @@ test "a slow pass that overlaps by a quarter is kept, though it's 2° off north"
   })
 
   expect outline(cleaned(combines), 1) == "1 track_break, 3 pass_start, 197 kept, 10 flow_missing"
+}
+
+test "at any speed, bearing and width, an overlap is right to one whole metre of the header" (
+  seed: u64,
+) {
+  var rng = random.new(seed), first = drive.any_combine(edit rng)
+  share = (1.2 * rng.float() - 0.1).clamp(0.0, 1.0)
+  var second = first.beside(each(1.0, -1.0) * (1.0 - share) * first.width)
+  second.speed_m_s = drive.any_speed(edit rng)
+  first.cut(250, 1.0)
+  second.cut(30, 1.0)
+
+  // It takes up to three steps for every part of the header to meet a patch.
+  readings = cleaned([first, second]).filter(reading => reading.run == 1)[3..]
+  slack = if 0.0 < share < 1.0 { 100.0 / first.width.floor() } else { 0.0 }
+  for reading in readings {
+    expect (reading.overlap_percent - 100.0 * share).abs() <= slack
+  }
 }
 
 test "speed, spikes and stray positions each have their reason" {

@@ -1,6 +1,7 @@
 // A simulated combine, which writes the log that a real one would.
+import random
 import ./cleaning { Run }
-import ./ground { Patch }
+import ./ground { Patch, WidthM }
 import ./log_file { Flow, Latitude, Longitude, Sample }
 import ./plane { Plane, Point }
 
@@ -15,6 +16,7 @@ pub type Combine {
   pub bearing: F64 = 0.0,
   pub start_second: Int = 0,
   pub speed_m_s: F64 = 2.0,
+  pub width: WidthM = width_m,
   pub path: List<Point> = [],
   pub cut_kg: List<F64> = [],
 }
@@ -39,7 +41,7 @@ fn Combine.move(edit self, metres: F64) {
 pub fn Combine.cut(edit self, seconds: Int, kg_per_m2: F64) {
   for _ in 0..seconds {
     @move(@speed_m_s)
-    @log(@speed_m_s * width_m * kg_per_m2)
+    @log(@speed_m_s * @width * kg_per_m2)
   }
 }
 
@@ -48,7 +50,7 @@ pub fn Combine.cut(edit self, seconds: Int, kg_per_m2: F64) {
 pub fn Combine.turn(edit self, side: F64) {
   for _ in 0..6 {
     @bearing += 15.0 * side
-    @move(width_m * F64(15).to_radians().sin())
+    @move(@width * F64(15).to_radians().sin())
     @bearing += 15.0 * side
     @log(2.0)
   }
@@ -67,7 +69,7 @@ pub fn Combine.samples(self) -> List<Sample> {
   })
 }
 
-pub fn Combine.run(self) -> Run { Run { samples: @samples(), width: width_m, delay: delay_s } }
+pub fn Combine.run(self) -> Run { Run { samples: @samples(), width: @width, delay: delay_s } }
 
 // Drives 100 m north from this point, through a crop of `kg_per_m2`.
 pub fn one_pass(east: F64, start_second: Int, kg_per_m2: F64) -> Combine {
@@ -75,6 +77,28 @@ pub fn one_pass(east: F64, start_second: Int, kg_per_m2: F64) -> Combine {
   combine.start_second = start_second
   combine.cut(50, kg_per_m2)
   combine
+}
+
+// A combine at the origin with any header, at any speed that the filters allow. It faces within a
+// few degrees of a line of patches as often as not, since a step then meets them least evenly.
+pub fn any_combine(edit rng: random.Rng) -> Combine {
+  var combine = Combine(0.0, 0.0)
+  combine.width = 1.0 + 19.0 * rng.float().powi(2)
+  combine.speed_m_s = any_speed(edit rng)
+  combine.bearing = 45.0 * F64(rng.below(8)) + 22.5 * (2.0 * rng.float() - 1.0).powi(3)
+  combine
+}
+
+pub fn any_speed(edit rng: random.Rng) -> F64 { 0.51 + 3.4 * rng.float().powi(2) }
+
+// The same combine ten minutes later, starting that far to the right of where this one is.
+pub fn Combine.beside(self, metres: F64) -> Combine {
+  var other = Combine { ..self, path: [], cut_kg: [], start_second: @start_second + 600 }
+  other.bearing += 90.0
+  other.move(metres)
+  other.bearing = @bearing
+  other.log(0.0)
+  other
 }
 
 pub type Move = ahead(tenths_kg_per_m2: u8) | left | right | veer(i8) | speed(u8) | jump(i8)
