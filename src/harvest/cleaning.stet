@@ -3,6 +3,7 @@ import json { Json }
 import ./ground { Ground, WidthM }
 import ./log_file { Flow, Sample }
 import ./plane { Plane }
+import ./swath { Swath }
 import ./track { DelaySeconds, Step }
 
 // Why a reading is discarded. If several fit, it's given the first.
@@ -114,7 +115,7 @@ pub fn clean(runs: [Run], field: Plane, filters: Filters) -> List<Reading> {
     readings.append(separate_passes(at, run, field, filters))
   }
 
-  measure_overlap(edit readings, runs.size)
+  measure_overlap(edit readings, runs)
   apply_filters(edit readings, filters)
   mark_outliers(edit readings, filters.outlier_factor)
   readings
@@ -154,25 +155,18 @@ fn separate_passes(at: Int, run: Run, field: Plane, filters: Filters) -> List<Re
 }
 
 // Replays all the machines together by the clock, so ground belongs to whichever reached it first.
-fn measure_overlap(edit readings: [Reading], run_count: Int) {
+fn measure_overlap(edit readings: [Reading], runs: [Run]) {
   claim keeps_labels(readings, old readings)
 
   var by_time = List.filled_by(readings.size, at => at)
   by_time.sort_by_int(at => readings[at].step.second)
 
-  var stubble = Ground(32), latest = List.filled(run_count, 0.0)
+  var stubble = Ground(32), swaths = runs.map(run => Swath(run.width))
   for at in by_time {
     edit reading = readings[at]
-    if reading.reason is not none { continue }
     patches = ground.swept_by(reading.step, reading.width)
-
-    // A step too short to reach the centre of any patch overlaps as the one before it did.
-    if not patches.is_empty() {
-      latest[reading.run] =
-        F64(100 * patches.count(patch => stubble.is_cut(patch))) / F64(patches.size)
-    }
-
-    reading.overlap_percent = latest[reading.run]
+    swaths[reading.run].advance(reading.step, patches, stubble)
+    reading.overlap_percent = swaths[reading.run].overlap_percent()
     if reading.pass is not none {
       for patch in patches { stubble.cut(patch) }
     }

@@ -9,6 +9,8 @@ pub type WidthM = F64 where 1.0 <= it <= 20.0
 // A square metre, named by its south-west corner.
 pub data Patch { east: Int, north: Int }
 
+pub fn Patch.centre(self) -> Point { Point { east: F64(@east) + 0.5, north: F64(@north) + 0.5 } }
+
 // A square of patches. Columns count east from the field's origin, and rows north.
 pub data Square { row: Int, column: Int }
 pub Square is Ordered
@@ -108,8 +110,8 @@ pub fn swept_by(step: Step, width: WidthM) -> List<Patch> {
   var patches = List<Patch>()
   for north in south_west.north..=north_east.north {
     for east in south_west.east..=north_east.east {
-      centre = Point { east: F64(east) + 0.5, north: F64(north) + 0.5 }
-      if passes_over(from, to, half, centre) { patches.push(Patch { east, north }) }
+      patch = Patch { east, north }
+      if passes_over(from, to, half, patch.centre()) { patches.push(patch) }
     }
   }
 
