@@ -33,6 +33,13 @@ test "more machines over the same ground add no area and move no grain" {
   expect grid_of([first] + others, size, 1000) == grid_of([first], size, 1000)
 }
 
+test "an overlapping pass's grain goes to the ground that was standing" {
+  // The second pass cuts only 10 m to 14 m east, where the crop is 2 kg/m².
+  runs = [one_pass(6.0, 0, 1.0).run(), one_pass(10.0, 600, 1.0).run()]
+  grid = grid_of(runs, 10, 1600)
+  expect (grid.column(0)[5], grid.column(1)[5]) == (80, 80)
+}
+
 test "a pass across another adds only the ground that was standing" {
   var across = Combine(-46.0, 50.0)
   (across.bearing, across.start_second) = (90.0, 600)
