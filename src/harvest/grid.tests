@@ -1,3 +1,4 @@
+import random
 import ./cleaning { Filters, Run }
 import ./drive { Combine, one_pass }
 import ./plane
@@ -38,6 +39,35 @@ test "an overlapping pass's grain goes to the ground that was standing" {
   runs = [one_pass(6.0, 0, 1.0).run(), one_pass(10.0, 600, 1.0).run()]
   grid = grid_of(runs, 10, 1600)
   expect (grid.column(0)[5], grid.column(1)[5]) == (80, 80)
+}
+
+test "cells that one machine cleared of an even crop stay even, however another drives later" (
+  seed: u64,
+  moves: List<drive.Move>,
+) {
+  // It clears the two columns from 10 m west to 10 m east.
+  var first = Combine(0.0, -150.0), rng = random.new(seed)
+  first.width = 20.0
+  first.cut(150, 1.0)
+
+  var alongside = drive.any_combine(edit rng).beside(24.0 * rng.float() - 12.0)
+  alongside.cut(40, 2.5)
+  var wanderer = drive.wander(moves)
+  wanderer.start_second = 600
+
+  // Every reading is used that has any standing crop, even in a turn.
+  var readings =
+    cleaning.clean([each(alongside, wanderer).run(), first.run()], drive.field(), Filters {})
+  for edit reading in readings {
+    reading.is_restored =
+      reading.run == 0 and reading.step.metres() > 0.0 and reading.overlap_percent < 100.0
+  }
+
+  cleared = survey(readings, 10)
+    .scaled_to(100_000).cells
+    .filter(cell => cell.square.column is -1 | 0 and cell.square.row.abs() < 13)
+    .map(cell => cell.kg)
+  expect cleared.size == 50 and cleared.all(kg => (kg - cleared[0]).abs() <= 1)
 }
 
 test "a pass across another adds only the ground that was standing" {
