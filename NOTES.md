@@ -33,7 +33,7 @@
   further from the track than half the header's width.
 - Ground belongs to the machine that cut it first by the logs' clocks. In a tie, it's the earlier upload.
 - An overlap is judged across the header, in strips of about a metre, so it can be out by one strip.
-- A reading that overlaps a little is kept, and its yield is worked out over the ground that was standing.
+- A reading that overlaps a little is kept, and its grain goes to the ground that was standing.
 - A restored reading keeps its reason, stays restored when the settings change, and changes no other
   reading's reason. Its ground counts as harvested. If its flow is missing, it adds no grain.
 - Cut ground that no used reading measured gets the yield of the cells around it, or else the whole

@@ -106,6 +106,6 @@ fn grain_kg(readings: [Reading], is_wanted: fn(Reading) -> Bool) -> Int {
 }
 
 fn harvested_area(batch: Batch, readings: [Reading]) -> Int? {
-  survey = grid.survey(readings, batch.inputs.settings.cell_size_m) catch _ { return none }
-  survey.ground.area_m2()
+  cut = grid.harvested_ground(readings, batch.inputs.settings.cell_size_m) catch _ { return none }
+  cut.area_m2()
 }

@@ -115,7 +115,7 @@ pub fn clean(runs: [Run], field: Plane, filters: Filters) -> List<Reading> {
     readings.append(separate_passes(at, run, field, filters))
   }
 
-  measure_overlap(edit readings, runs)
+  measure_overlap(edit readings)
   apply_filters(edit readings, filters)
   mark_outliers(edit readings, filters.outlier_factor)
   readings
@@ -155,22 +155,30 @@ fn separate_passes(at: Int, run: Run, field: Plane, filters: Filters) -> List<Re
 }
 
 // Replays all the machines together by the clock, so ground belongs to whichever reached it first.
-fn measure_overlap(edit readings: [Reading], runs: [Run]) {
-  claim keeps_labels(readings, old readings)
-
+// `visit` is given each reading's position in the list, and what was under its header.
+pub fn replay(readings: [Reading], visit: fn(Int, Swath)) {
   var by_time = List.filled_by(readings.size, at => at)
   by_time.sort_by_int(at => readings[at].step.second)
 
-  var stubble = Ground(32), swaths = runs.map(run => Swath(run.width))
+  var stubble = Ground(32), swaths = Map<Int, Swath>()
   for at in by_time {
-    edit reading = readings[at]
-    patches = ground.swept_by(reading.step, reading.width)
-    swaths[reading.run].advance(reading.step, patches, stubble)
-    reading.overlap_percent = swaths[reading.run].overlap_percent()
-    if reading.pass is not none {
+    Reading { run, step, width, pass, .. } = readings[at]
+    patches = ground.swept_by(step, width)
+    if step.from is none { swaths[run] = Swath(step, width, stubble) }
+    swaths[run].advance(step, patches, stubble)
+    visit(at, swaths[run])
+    if pass is not none {
       for patch in patches { stubble.cut(patch) }
     }
   }
+}
+
+fn measure_overlap(edit readings: [Reading]) {
+  claim keeps_labels(readings, old readings)
+
+  var percents = List.filled(readings.size, 0.0)
+  replay(readings, (at, swath) => percents[at] = swath.overlap_percent())
+  for at, percent in percents { readings[at].overlap_percent = percent }
 }
 
 fn apply_filters(edit readings: [Reading], filters: Filters) {

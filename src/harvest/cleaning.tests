@@ -62,6 +62,14 @@ test "a slow pass that overlaps by a quarter is kept, though it's 2° off north"
   expect outline(cleaned(combines), 1) == "1 track_break, 3 pass_start, 197 kept, 10 flow_missing"
 }
 
+test "a combine that starts at a crawl on stubble overlaps from its first reading" {
+  var crawler = Combine(0.0, 50.0)
+  (crawler.speed_m_s, crawler.start_second) = (0.1, 600)
+  crawler.cut(12, 0.0)
+  readings = cleaned([crawler, one_pass(0.0, 0, 1.0)]).filter(reading => reading.run == 0)
+  expect readings.all(reading => reading.overlap_percent == 100.0)
+}
+
 test "at any speed, bearing and width, an overlap is right to one whole metre of the header" (
   seed: u64,
 ) {

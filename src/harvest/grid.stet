@@ -51,50 +51,39 @@ pub fn harvested_by(reading: Reading) -> List<Patch> {
   patches
 }
 
-// Only the readings that are used say how much grew on the harvested ground.
-pub fn survey(readings: [Reading], cell_size: CellSize) -> Survey {
+pub fn harvested_ground(readings: [Reading], cell_size: CellSize) -> Ground {
   spec harvested = readings.flat_map(harvested_by)
 
   // The ground is what the readings harvested, and a patch counts once however many of them did.
   claim if succeeds {
-    every patch: Patch { result.ground.is_cut(patch) == harvested.has(patch) }
+    every patch: Patch { result.is_cut(patch) == harvested.has(patch) }
   }
 
-  claim if succeeds { result.ground.patches_cut() == SpecSet.of(harvested).size() }
+  claim if succeeds { result.patches_cut() == SpecSet.of(harvested).size() }
 
-  var found = Survey { ground: Ground(cell_size), tallies: Map(), whole: Tally {} }
+  var found = Ground(cell_size)
   spec var seen: [Patch] = []
   for at, reading in readings {
     // `seen` lists the patches so far, with repeats. The ground has just those, each of them once.
     invariant every earlier in readings[..at] { harvested_by(earlier) returns _ }
     invariant seen == readings[..at].flat_map(harvested_by)
-    invariant every patch: Patch { found.ground.is_cut(patch) == seen.has(patch) }
-    invariant found.ground.patches_cut() == SpecSet.of(seen).size()
+    invariant every patch: Patch { found.is_cut(patch) == seen.has(patch) }
+    invariant found.patches_cut() == SpecSet.of(seen).size()
 
     spec before = seen
     patches = harvested_by(reading)
     for done, patch in patches {
       invariant seen == before + patches[..done]
-      invariant every other: Patch { found.ground.is_cut(other) == seen.has(other) }
-      invariant found.ground.patches_cut() == SpecSet.of(seen).size()
+      invariant every other: Patch { found.is_cut(other) == seen.has(other) }
+      invariant found.patches_cut() == SpecSet.of(seen).size()
 
-      found.ground.cut(patch)
+      found.cut(patch)
       proof counts_once(seen, patch)
       spec seen = seen + [patch]
     }
 
     prove readings[..at + 1].flat_map(harvested_by) == before + patches
-    if found.ground.squares.size * cell_size * cell_size > max_hectares * 10_000 {
-      fail Refusal.too_large
-    }
-
-    if reading.is_used() and reading.step.grain_kg() is some(kg) {
-      found.whole.add(Tally { kg, m2: reading.area_m2() })
-      part = Tally { kg: kg / F64(patches.size), m2: reading.area_m2() / F64(patches.size) }
-      for patch in patches {
-        found.tallies.get_or_insert(found.ground.square_of(patch), Tally {}).add(part)
-      }
-    }
+    if found.squares.size * cell_size * cell_size > max_hectares * 10_000 { fail Refusal.too_large }
   }
 
   found
@@ -103,6 +92,32 @@ pub fn survey(readings: [Reading], cell_size: CellSize) -> Survey {
 proof fn counts_once(seen: [Patch], patch: Patch) {
   claim SpecSet.of(seen + [patch]).size()
     == SpecSet.of(seen).size() + if seen.has(patch) { 0 } else { 1 }
+}
+
+// Only the readings that are used say how much grew on the harvested ground.
+pub fn survey(readings: [Reading], cell_size: CellSize) -> Survey {
+  spec harvested = readings.flat_map(harvested_by)
+  claim if succeeds {
+    every patch: Patch { result.ground.is_cut(patch) == harvested.has(patch) }
+  }
+
+  claim if succeeds { result.ground.patches_cut() == SpecSet.of(harvested).size() }
+
+  cut = harvested_ground(readings, cell_size)
+  var tallies = Map<Square, Tally>(), whole = Tally {}
+  cleaning.replay(readings, (at, swath) => {
+    reading = readings[at]
+    if not reading.is_used() { return }
+    kg = reading.step.grain_kg() else return
+    whole.add(Tally { kg, m2: reading.area_m2() })
+    patches = swath.source_of_grain()
+    part = Tally { kg: kg / F64(patches.size), m2: reading.area_m2() / F64(patches.size) }
+    for patch in patches {
+      tallies.get_or_insert(cut.square_of(patch), Tally {}).add(part)
+    }
+  })
+
+  Survey { ground: cut, tallies, whole }
 }
 
 // The cell's grain by the sensors. Ground that no used reading measured is given the yield of the

@@ -55,9 +55,10 @@ test "cells that one machine cleared of an even crop stay even, however another 
   var wanderer = drive.wander(moves)
   wanderer.start_second = 600
 
-  // Every reading is used that has any standing crop, even in a turn.
-  var readings =
-    cleaning.clean([each(alongside, wanderer).run(), first.run()], drive.field(), Filters {})
+  // Every reading is used that has any standing crop, even in a turn. The later machine's yields
+  // may become the median, which mustn't make outliers of the first one's.
+  runs = [each(alongside, wanderer).run(), first.run()]
+  var readings = cleaning.clean(runs, drive.field(), Filters { outlier_factor: 1000.0 })
   for edit reading in readings {
     reading.is_restored =
       reading.run == 0 and reading.step.metres() > 0.0 and reading.overlap_percent < 100.0
