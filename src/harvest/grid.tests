@@ -96,6 +96,35 @@ test "restoring an overlap adds no area, but restoring uncounted ground does" {
   expect grid.area_m2() == 816 and grid.column(2) == [0]
 }
 
+test "restoring a stop, in which nothing was cut, moves no grain" {
+  var combine = Combine(4.0, 0.0)
+  for (speed, seconds) in [(2.0, 25), (0.0, 60), (2.0, 25)] {
+    combine.speed_m_s = speed
+    combine.cut(seconds, 1.0)
+  }
+
+  run = Run { ..combine.run(), restored: Set.of(List.filled_by(60, at => at + 27)) }
+  expect grid_of([run], 10, 1000).column(0) == List.filled(10, 100)
+}
+
+// Drives 100 m with a header of 1 m, through a crop of 1 kg/m².
+fn plot_run(east: F64, bearing: F64, seconds: Int) -> Run {
+  var combine = Combine(east, 0.0)
+  (combine.width, combine.bearing, combine.speed_m_s) = (1.0, bearing, 100.0 / F64(seconds))
+  combine.cut(seconds, 1.0)
+  combine.run()
+}
+
+test "a narrow header finds the same yield at any speed" {
+  grid = grid_of([plot_run(4.5, 0.0, 180), plot_run(24.5, 0.0, 50)], 10, 2000)
+  expect (grid.column(0)[5], grid.column(2)[5]) == (100, 100)
+}
+
+test "a narrow header harvests the same area at any speed" {
+  expect grid_of([plot_run(4.3, 30.0, 180)], 10, 1000).area_m2()
+    == grid_of([plot_run(4.3, 30.0, 50)], 10, 1000).area_m2()
+}
+
 test "there's no grid without grain" {
   var barren = one_pass(4.0, 0, 0.0).run()
   expect grid_of([], 10, 1000) fails Refusal.no_grain
