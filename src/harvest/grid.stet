@@ -45,6 +45,9 @@ pub fn harvested_by(reading: Reading) -> List<Patch> {
     result == [ground.patch_at(reading.step.to.at)]
   }
 
+  // Where the combine's move is known, no ground counts that its header didn't pass over.
+  claim if reading.step.from is not none { result.is_empty() or result == swept }
+
   if reading.pass is none and not reading.is_used() { return [] }
   patches = ground.swept_by(reading.step, reading.width)
   if reading.is_used() and patches.is_empty() { return [ground.patch_at(reading.step.to.at)] }

@@ -125,6 +125,28 @@ test "a narrow header harvests the same area at any speed" {
     == grid_of([plot_run(4.3, 30.0, 50)], 10, 1000).area_m2()
 }
 
+test "with any header, speeds and stops, an even crop's cells are even and are what was swept" (
+  seed: u64,
+  size: CellSize,
+) {
+  var rng = random.new(seed), combine = drive.any_combine(edit rng)
+  for _ in 0..4 {
+    combine.cut(4, 1.0)
+    combine.speed_m_s = [0.0, 0.4 * rng.float(), drive.any_speed(edit rng)][rng.below(3)]
+  }
+
+  // The whole pass is used, even where the combine crawled or stood still.
+  run = Run { ..combine.run(), restored: Set.of(List.filled_by(16, at => at + 2)) }
+  (length, along) = (combine.at.length(), combine.at.times(1.0 / combine.at.length()))
+  swept = drive.patches_where(
+    at => 0.0 < at.dot(along) < length and at.cross(along).abs() < combine.width / 2.0
+  )
+
+  grid = grid_of([run], size, 1000 * swept.size)
+  expect grid.area_m2() == swept.size
+  expect grid.cells.all(cell => (cell.kg - 1000 * cell.area_m2).abs() <= 1)
+}
+
 test "there's no grid without grain" {
   var barren = one_pass(4.0, 0, 0.0).run()
   expect grid_of([], 10, 1000) fails Refusal.no_grain
