@@ -35,7 +35,8 @@
 - An overlap is judged across the header, in strips of about a metre, so it can be out by one strip.
 - A reading that overlaps a little is kept, and its grain goes to the ground that was standing.
 - A restored reading keeps its reason, stays restored when the settings change, and changes no other
-  reading's reason. Its ground counts as harvested. If its flow is missing, it adds no grain.
+  reading's reason. The ground that it swept counts as harvested, which after a break in the track is
+  the square metre that it's on. If its flow is missing, it adds no grain.
 - Cut ground that no used reading measured gets the yield of the cells around it, or else the whole
   field's. A cell with no used reading that has a flow is marked `is_estimated`.
 - Kilograms left over from rounding go to the cells that lost the most, and in a tie to the earlier.

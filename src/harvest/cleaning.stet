@@ -69,14 +69,17 @@ pub fn Reading.status(self) -> Status {
 pub fn Reading.is_used(self) -> Bool { @status() is not :discarded }
 
 // The ground that this reading's grain grew on, which leaves out what was already cut. If it's all
-// stubble, the grain is put down to the whole swath. It's at least the patch that the combine is
-// on.
+// stubble, the grain is put down to the whole swath.
 pub fn Reading.area_m2(self) -> F64 {
   standing = if @overlap_percent < 100.0 { 1.0 - @overlap_percent / 100.0 } else { 1.0 }
-  max(@step.metres() * @width * standing, 1.0)
+  @step.metres() * @width * standing
 }
 
-pub fn Reading.kg_per_m2(self) -> F64? { @step.grain_kg().map(kg => kg / @area_m2()) }
+// A combine that stood still has no yield.
+pub fn Reading.kg_per_m2(self) -> F64? {
+  kg = try @step.grain_kg()
+  if @area_m2() > 0.0 { kg / @area_m2() } else { none }
+}
 
 // Which sample a reading stands for, and whether the manager has restored it.
 spec data Label { run: Int, number: Int, is_restored: Bool }

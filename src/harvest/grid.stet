@@ -33,13 +33,14 @@ fn Tally.add(edit self, other: Tally) {
 pub type Survey { pub readonly ground: Ground, tallies: Map<Square, Tally>, whole: Tally }
 
 // Ground is harvested if a combine was cutting there, whether or not its reading was good, since
-// that grain went over the scale too. A reading that's used has at least the patch that it's on.
+// that grain went over the scale too. A restored reading with no known move has the patch that it's
+// on.
 pub fn harvested_by(reading: Reading) -> List<Patch> {
   spec swept = ground.swept_by(reading.step, reading.width)
   spec is_discarded = reading.reason is not none and not reading.is_restored
   claim if is_discarded and reading.pass is none {
     result.is_empty()
-  } else if is_discarded or not swept.is_empty() {
+  } else if is_discarded or reading.step.from is not none {
     result == swept
   } else {
     result == [ground.patch_at(reading.step.to.at)]
@@ -49,9 +50,11 @@ pub fn harvested_by(reading: Reading) -> List<Patch> {
   claim if reading.step.from is not none { result.is_empty() or result == swept }
 
   if reading.pass is none and not reading.is_used() { return [] }
-  patches = ground.swept_by(reading.step, reading.width)
-  if reading.is_used() and patches.is_empty() { return [ground.patch_at(reading.step.to.at)] }
-  patches
+  if reading.is_used() and reading.step.from is none {
+    return [ground.patch_at(reading.step.to.at)]
+  }
+
+  ground.swept_by(reading.step, reading.width)
 }
 
 pub fn harvested_ground(readings: [Reading], cell_size: CellSize) -> Ground {
@@ -138,8 +141,10 @@ fn Survey.sensed_kg(self, cell: Cell) -> F64 {
     }
   }
 
-  guide = if nearby.m2 >= unmeasured { nearby } else { @whole }
-  own.kg + unmeasured * guide.kg / guide.m2
+  if nearby.m2 >= unmeasured { return own.kg + unmeasured * nearby.kg / nearby.m2 }
+
+  // If only stops were used, the whole field has next to no measured ground.
+  own.kg + unmeasured * @whole.kg / max(@whole.m2, 1.0)
 }
 
 fn Survey.cells(self) -> List<Cell> {

@@ -107,6 +107,16 @@ test "restoring a stop, in which nothing was cut, moves no grain" {
   expect grid_of([run], 10, 1000).column(0) == List.filled(10, 100)
 }
 
+test "if the only reading that's used is a stop, the cut ground is still given its grain" {
+  var combine = one_pass(4.0, 0, 1.0)
+  combine.speed_m_s = 0.0
+  combine.cut(1, 1.0)
+  combine.cut_kg[51] = 16.0
+  run = Run { ..combine.run(), restored: Set.of([52]) }
+  readings = cleaning.clean([run], drive.field(), Filters { min_speed_m_s: 3.0 })
+  expect survey(readings, 10).scaled_to(801).column(0) == List.filled(9, 80) + [81]
+}
+
 // Drives 100 m with a header of 1 m, through a crop of 1 kg/m².
 fn plot_run(east: F64, bearing: F64, seconds: Int) -> Run {
   var combine = Combine(east, 0.0)
@@ -190,7 +200,9 @@ test "however the machines drive, the area is the set of patches that they cut" 
   for reading in readings {
     swept = ground.swept_by(reading.step, reading.width)
     if reading.pass is not none or reading.is_used() { patches.extend(swept) }
-    if reading.is_used() and swept.is_empty() { patches.add(ground.patch_at(reading.step.to.at)) }
+    if reading.is_used() and reading.step.from is none {
+      patches.add(ground.patch_at(reading.step.to.at))
+    }
   }
 
   expect grid.area_m2() == patches.size and grid.total_kg() == total_kg
