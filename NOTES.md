@@ -1,8 +1,6 @@
 # Notes
 
 ## Open questions about the spec
-- **Does a cell that was only partly cut count in full?** Here it counts for just the square metres
-  that were cut, each of them once. Whole cells would overstate the area at every edge of the field.
 - **Does ground count as harvested if its reading was discarded?** Here it does if grain was flowing,
   since that grain went over the scale too. It doesn't in a turn, or with no grain. That errs both ways:
   - A sensor that shows 0.2 kg/s on the road makes the road harvested, though it's discarded as
@@ -10,22 +8,10 @@
     raises `min_flow_kg_s`. Ground that's crossed too fast could be left out, but so would a fast pass be.
   - A hectare that's cut round and round comes to 0.81 ha, unless its corners are restored. A turn could
     count wherever grain flows, but some trickles in on every headland.
-- **What should restoring a reading do if it was all on stubble?** Here it's averaged with the pass that
-  cut there, so restoring an empty drive across a cell halves its yield. It could add just its grain, but
-  then a log that was uploaded twice would double it.
-- **Is the next log from one machine the same drive?** Here each log stands alone. So a logger that starts
-  a new file in mid-pass loses the delay's worth of grain from `logged_kg`, one step of area, and the
-  readings around the join. The grid still adds up to the tickets. Such logs could be joined.
 - **Does a logger's clock wander within the second?** Here rows at 00.002 and 00.998 refuse the whole log.
   Times could be rounded to the nearest second.
 - **Are `A1`, `a1` and `A1 ` one ticket?** Here they're three loads, though such machines or seasons would
   be one. Matching them would stop a retyped ticket from counting twice, but could replace another's load.
-- **Who may sign up?** Here anyone who can reach the service may, and the quotas let one account store
-  400,000 logs. On an open network it needs invitations for accounts, or a quota in bytes.
-- **Can a reading be restored after the batch is accepted?** Here it can, once the manager reopens
-  the batch. That withdraws the grid until the batch is accepted again.
-- **Should each machine be scaled by itself?** Here one factor scales the whole batch, as a truck
-  may hold grain from several. So two sensors that disagree leave stripes in the grid.
 
 ## Rules that must always hold
 1. The cells of a grid add up to exactly what my trucks weighed, at the standard moisture, in whole
@@ -42,21 +28,27 @@
 - A log with any bad row is refused whole, with the line. Each row has to be in a later second than
   the one before, with a flow of 0 to 1,000 kg/s.
 - A machine can't have two logs for the same time in one batch.
+- Each log stands alone. So a logger that starts a new file in mid-pass loses the delay's worth of grain
+  from `logged_kg`, one step of area, and the readings around the join.
 - A header is 1 to 20 m wide, and a delay is 0 to 60 whole seconds. The flow in a log's first seconds,
   before the delay has passed, has no position and belongs to no reading.
 - A pass is an unbroken stretch of cutting. It ends at a turn, a break in the track, or where the grain
   stops. The few metres on each side of a turn count as the turn.
 - A square metre is cut if the header passed over its centre going forward. In a turn, that's never
   further from the track than half the header's width.
+- A partly cut cell counts only its cut ground.
 - Ground belongs to the machine that cut it first by the logs' clocks. In a tie, it's the earlier upload.
 - An overlap is judged across the header, in strips of 1 to 2 m, so it can be out by one strip.
 - A reading that overlaps a little is kept, and its grain goes to the ground that was standing.
 - A restored reading keeps its reason, stays restored when the settings change, and changes no other
   reading's reason. The ground that it swept counts as harvested, which after a break in the track is
   the square metre that it's on. If its flow is missing, it adds no grain.
+- A restored reading that's all on stubble is averaged with the pass that cut there.
+- Restoring a reading after acceptance needs a reopen, which withdraws the grid until the next acceptance.
 - A reading for which the combine stood still has no yield, so it's never an outlier.
 - Cut ground that no used reading measured gets the yield of the cells around it, or else the whole
   field's. A cell with no used reading that has a flow is marked `is_estimated`.
+- One factor scales the whole batch, for now. So two sensors that disagree leave stripes in the grid.
 - Kilograms left over from rounding go to the cells that lost the most, and in a tie to the earlier.
 - A ticket is 1 to 1,000,000 kg, and moisture is 0 to 60% of the wet weight, with up to two decimals.
   Grain that's drier than the standard is adjusted up. Entering a ticket's number again replaces it.
@@ -65,6 +57,7 @@
   can't be removed until it's reopened.
 - An operator isn't shown a batch's `revision`, since it would count the tickets. They do see whether
   it's accepted, and so that it has at least one.
+- Anyone who can reach the service may sign up.
 - An invitation works once, for a week. All of a farm's invitations end when anyone leaves it. To change
   someone's role, remove them and invite them again. A farm always keeps a manager.
 - Quotas: a log has at most 100,000 readings and 20 MiB. A batch has 500 logs, 500,000 readings and
