@@ -1,11 +1,13 @@
 // These tests run the real server on a simulated network, disk and clock.
 import json
+import math { pi }
 import tasks
 import server/access_test { Customer }
 import server/request_search
 import server/scenarios { Reply, TestClient, anonymous, as_user, kill, power_loss, start, wait }
 import ./harvest/cleaning
-import ./harvest/drive { Combine, one_pass }
+import ./harvest/drive { Combine, Row, lane, one_pass, straight_on }
+import ./harvest/log_file
 
 fn with_server(scenario: fn()) { scenarios.run(main, scenario) }
 
@@ -372,6 +374,84 @@ test "correcting a log's width changes its ground, its yield and its overlaps" w
     _ = manager.patch(red, `{"width_m":20}`)
     preview = manager.get("{batch}/preview")
     expect (preview.int_at("harvested_area_m2"), discarded_by(preview, :overlap)) == (2300, 60)
+  })
+}
+
+// Returns the path of a new batch, which has this log and a ticket for 800 kg.
+fn Crew.batch_of(self, rows: [Row]) -> Text {
+  batch = @open_batch()
+  path = "{batch}/logs?machine=red&width_m=8&delay_s=0"
+  expect @operator.post(path, drive.csv_of_rows(rows), :text).status() == 201
+  expect weigh(@manager, batch, "A1", 800, 14).status() == 200
+  batch
+}
+
+// The batch's harvested area, on which its preview and its grid have to agree.
+fn Crew.area_m2(self, batch: Str) -> Int {
+  previewed = @manager.get("{batch}/preview").int_at("harvested_area_m2")
+  expect @try_grid(batch, "area_m2").sum() == previewed
+  previewed
+}
+
+fn from_to(first: Int, last: Int) -> List<Int> {
+  List.filled_by(last - first + 1, at => first + at)
+}
+
+fn Crew.restore(self, batch: Str, numbers: [Int]) {
+  body = json.object().put("readings", numbers).finish()
+  expect @manager.post("{first_log(@manager, batch)}/restore", body).status() == 200
+}
+
+// The numbers of the readings that are discarded for that reason.
+fn Crew.discarded_as(self, batch: Str, reason: cleaning.Reason) -> List<Int> {
+  found = @manager.get("{batch}/readings?status=discarded&reason={reason.name}")
+  List.filled_by(found.int_at("total"), at => found.int_at("items.{at}.number"))
+}
+
+test "a road isn't harvested, though the sensor idles on it" with scenarios {
+  with_server(() => {
+    crew = start_farm("ann")
+    batch = crew.batch_of(straight_on(lane(), 50, 6.0, 0.2))
+    preview = crew.manager.get("{batch}/preview")
+    expect (preview.int_at("kept"), discarded_by(preview, :too_fast)) == (47, 48)
+    expect crew.area_m2(batch) == 800
+    expect crew.try_grid(batch, "area_m2") == List.filled(10, 80)
+    expect crew.try_grid(batch, "kg") == List.filled(10, 80)
+    expect crew.area_m2(crew.batch_of(straight_on(lane(), 20, 2.0, 0.2))) == 800
+  })
+}
+
+test "discarded ground counts from a tenth of the median yield, or if it's restored"
+    with scenarios {
+  with_server(() => {
+    crew = start_farm("ann")
+    expect crew.area_m2(crew.batch_of(straight_on(lane(), 50, 6.0, 5.0))) == 3200
+    poor = crew.batch_of(straight_on(lane(), 50, 6.0, 4.6))
+    expect crew.area_m2(poor) == 800
+    crew.restore(poor, from_to(52, 101))
+    expect crew.area_m2(poor) == 3200
+  })
+}
+
+// The lane, a half circle with this flow, and a lane back.
+fn there_and_back(flow_on_bend: log_file.Flow) -> List<Row> {
+  bend: List<Row> = List.filled_by(16, at => {
+    angle = pi * F64(at + 1) / 16.0
+    (14.0 - 10.0 * angle.cos(), 100.0 + 10.0 * angle.sin(), flow_on_bend)
+  })
+
+  straight_on(lane() + bend, 50, -2.0, 16.0)
+}
+
+test "a bend is harvested if it's in the crop" with scenarios {
+  with_server(() => {
+    crew = start_farm("ann")
+    batch = crew.batch_of(there_and_back(16.0))
+    expect crew.discarded_as(batch, :turn) == from_to(52, 66)
+    expect crew.area_m2(batch) == 1852
+    crew.restore(batch, from_to(52, 66))
+    expect crew.area_m2(batch) == 1852
+    expect crew.area_m2(crew.batch_of(there_and_back(0.2))) == 1600
   })
 }
 
