@@ -157,6 +157,39 @@ test "with any header, speeds and stops, an even crop's cells are even and are w
   expect grid.cells.all(cell => (cell.kg - 1000 * cell.area_m2).abs() <= 1)
 }
 
+test "at any speed and on any bend, the harvested ground is where the crop stood" (seed: u64) {
+  var rng = random.new(seed), combine = drive.any_combine(edit rng)
+  crop = 2.0 + 2.0 * rng.float()
+
+  // This sets the median. Then it weaves on, through crop of any quality and over bare ground where
+  // its sensor idles, but never comes round to its own track.
+  combine.cut(100, crop)
+  var had_crop = List.filled(combine.path.size, true)
+  for _ in 0..6 {
+    combine.speed_m_s = 0.51 + 7.0 * rng.float()
+    radius = (combine.width + 3.0 * combine.speed_m_s) * (1.0 + 9.0 * rng.float().powi(3))
+    is_crop = rng.below(2) == 0
+    share = if is_crop { 0.11 + 4.0 * rng.float().powi(3) } else { 0.05 * rng.float() }
+    for side in [1.0, 1.0, 1.0, -1.0, -1.0, -1.0, -1.0, -1.0, -1.0, 1.0, 1.0, 1.0] {
+      combine.bearing += side * (combine.speed_m_s / radius).to_degrees()
+      combine.cut(1, share * crop)
+      had_crop.push(is_crop)
+    }
+  }
+
+  readings = cleaning.clean([combine.run()], drive.field(), Filters {})
+  var stood = Set<Patch>()
+  for at, is_crop in had_crop {
+    if is_crop {
+      stood.extend(ground.swept_by(readings[at].step, combine.width))
+    }
+  }
+
+  harvested = harvested_ground(readings, 10)
+  expect harvested.area_m2() == stood.size
+  expect stood.all(patch => harvested.is_cut(patch))
+}
+
 test "there's no grid without grain" {
   var barren = one_pass(4.0, 0, 0.0).run()
   expect grid_of([], 10, 1000) fails Refusal.no_grain
