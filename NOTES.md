@@ -1,13 +1,6 @@
 # Notes
 
 ## Open questions about the spec
-- **Does ground count as harvested if its reading was discarded?** Here it does if grain was flowing,
-  since that grain went over the scale too. It doesn't in a turn, or with no grain. That errs both ways:
-  - A sensor that shows 0.2 kg/s on the road makes the road harvested, though it's discarded as
-    `too_fast`. With 1.4 km of road to a field of 8 ha, the road gets 12% of the grain, unless the manager
-    raises `min_flow_kg_s`. Ground that's crossed too fast could be left out, but so would a fast pass be.
-  - A hectare that's cut round and round comes to 0.81 ha, unless its corners are restored. A turn could
-    count wherever grain flows, but some trickles in on every headland.
 - **Does a logger's clock wander within the second?** Here rows at 00.002 and 00.998 refuse the whole log.
   Times could be rounded to the nearest second.
 - **Are `A1`, `a1` and `A1 ` one ticket?** Here they're three loads, though such machines or seasons would
@@ -36,6 +29,10 @@
   stops. The few metres on each side of a turn count as the turn.
 - A square metre is cut if the header passed over its centre going forward. In a turn, that's never
   further from the track than half the header's width.
+- A discarded reading's swept ground counts as harvested, in a turn too, just if its flow is at least
+  `min_flow_kg_s` and its yield is at least a tenth of the batch's median. The yield and the median are the
+  outlier filter's. If its flow is missing, or the batch has no median, it counts just if it's on a pass.
+  An `off_field` reading's never counts.
 - A partly cut cell counts only its cut ground.
 - Ground belongs to the machine that cut it first by the logs' clocks. In a tie, it's the earlier upload.
 - An overlap is judged across the header, in strips of 1 to 2 m, so it can be out by one strip.

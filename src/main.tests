@@ -184,8 +184,9 @@ test "a ticket that's entered twice counts once" with scenarios {
   })
 }
 
-// Red cuts up the field and back, and Green later drives up Red's first pass. That's 1,600 m², less
-// the 6 m next to the turn that are taken as part of it. Returns the batch's path.
+// Red cuts up the field and back, and Green later drives up Red's first pass. That's 1,600 m², and
+// 100 m² for the turn's half circle, where enough grain trickles in to count. Returns the batch's
+// path.
 fn Crew.harvest(self) -> Text {
   batch = @open_batch()
   var red = one_pass(4.0, 0, 1.0)
@@ -218,7 +219,7 @@ test "a manager previews what each filter removes, and tries other settings" wit
     expect ["logged_kg", "net_kg", "standard_kg"].map(name => preview.int_at(name))
       == [1212, 1300, 1209]
     expect preview.int_at("filters.6.discarded_kg") == 72
-    expect preview.int_at("harvested_area_m2") == 1552
+    expect preview.int_at("harvested_area_m2") == 1700
 
     _ = manager.patch("{batch}/settings", `{"filters":{"pass_start_s":0}}`)
     expect discarded_by(manager.get("{batch}/preview"), :pass_start) == 0
@@ -261,10 +262,13 @@ test "a restored reading keeps its reason, and can be discarded again" with scen
     expect (restored.int_at("total"), restored.text_at("items.0.reason")) == (2, "turn")
     preview = manager.get("{batch}/preview")
     expect (discarded_by(preview, :turn), preview.int_at("filters.2.restored")) == (7, 2)
-    expect preview.int_at("harvested_area_m2") > 1552
+    expect preview.int_at("harvested_area_m2") == 1700
 
-    _ = manager.post("{log}/unrestore", `{"readings":[50,51]}`)
-    expect manager.get("{batch}/preview").int_at("harvested_area_m2") == 1552
+    // This one is past the end of the crop, so its ground only counts while it's restored.
+    _ = manager.post("{log}/restore", `{"readings":[108]}`)
+    expect manager.get("{batch}/preview").int_at("harvested_area_m2") == 1716
+    _ = manager.post("{log}/unrestore", `{"readings":[50,51,108]}`)
+    expect manager.get("{batch}/preview").int_at("harvested_area_m2") == 1700
   })
 }
 
@@ -304,16 +308,17 @@ test "accepting a batch gives a grid that adds up to the adjusted scale weight" 
 
     grid = manager.get("{batch}/grid")
     expect (grid.int_at("total_kg"), sum_of_cells(grid, "kg")) == (1209, 1209)
-    expect (grid.int_at("harvested_area_m2"), sum_of_cells(grid, "area_m2")) == (1552, 1552)
-    expect (grid.int_at("total_cells"), grid.int_at("kg_per_ha")) == (20, 7790)
+    expect (grid.int_at("harvested_area_m2"), sum_of_cells(grid, "area_m2")) == (1700, 1700)
+    expect (grid.int_at("total_cells"), grid.int_at("kg_per_ha")) == (22, 7112)
 
     // The first 10 m square has 80 m² of the good pass and 20 m² of the poor one, and is 90 kg by
-    // the sensors. The next has 60 m² of the poor one. The scale adds 4%.
+    // the sensors. The next has 60 m² of the poor one. The sensors make it about 1,270 kg in
+    // all, with the turn's ground, so the scale takes off 5%.
     page = manager.get("{batch}/grid?from=8&limit=2")
     expect ["row", "column", "area_m2", "kg"].map(name => page.int_at("cells.0.{name}"))
-      == [4, 0, 100, 94]
+      == [4, 0, 100, 86]
     expect ["row", "column", "area_m2", "kg"].map(name => page.int_at("cells.1.{name}"))
-      == [4, 1, 60, 31]
+      == [4, 1, 60, 28]
     expect (page.json_at("cells.1.latitude"), page.json_at("cells.1.longitude"))
       == ("52.0004044", "1.0002184")
   })
@@ -492,11 +497,11 @@ test "an accepted batch can't change until it's reopened" with scenarios {
     expect manager.get("{batch}/grid").status() == 409
     expect manager.post("{batch}/accept", previewed).text_at("error") == "stale"
 
-    _ = manager.post("{log}/restore", `{"readings":[50]}`)
+    _ = manager.post("{log}/restore", `{"readings":[108]}`)
     _ = weigh(manager, batch, "A2", 100, 14)
     _ = manager.post("{batch}/accept", approval(manager, batch))
     grid = manager.get("{batch}/grid")
-    expect (sum_of_cells(grid, "kg"), sum_of_cells(grid, "area_m2")) == (1309, 1568)
+    expect (sum_of_cells(grid, "kg"), sum_of_cells(grid, "area_m2")) == (1309, 1716)
   })
 }
 
@@ -518,7 +523,7 @@ test "of an upload and an acceptance at the same moment, just one succeeds" with
     if statuses[0] == 201 {
       expect grid.text_at("error") == "not_accepted"
     } else {
-      expect statuses.has(200) and grid.int_at("harvested_area_m2") == 1552
+      expect statuses.has(200) and grid.int_at("harvested_area_m2") == 1700
     }
   })
 }

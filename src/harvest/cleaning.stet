@@ -55,6 +55,7 @@ pub data Reading {
   pass: Int? = none,  // counted from 1 in each log, and none unless the combine was cutting
   overlap_percent: F64 = 0.0,
   reason: Reason? = none,
+  is_in_crop: Bool = false,  // whether its ground is harvested even if it's discarded
 }
 
 pub type Status = kept | discarded | restored
@@ -120,7 +121,9 @@ pub fn clean(runs: [Run], field: Plane, filters: Filters) -> List<Reading> {
 
   measure_overlap(edit readings)
   apply_filters(edit readings, filters)
-  mark_outliers(edit readings, filters.outlier_factor)
+  median = median_yield(readings)
+  if median is some(usual) { mark_outliers(edit readings, usual, filters.outlier_factor) }
+  mark_crop(edit readings, median, filters.min_flow_kg_s)
   readings
 }
 
@@ -215,16 +218,33 @@ fn fault_of(reading: Reading, seconds_in: Int, seconds_left: Int, filters: Filte
 }
 
 // The median is of the readings that every other filter let through.
-fn mark_outliers(edit readings: [Reading], factor: Factor) {
-  claim keeps_labels(readings, old readings)
-
+fn median_yield(readings: [Reading]) -> F64? {
   var yields =
     readings.filter_map(reading => if reading.reason is none { reading.kg_per_m2() } else { none })
   yields.sort()
-  median = yields.get(yields.size / 2) else return
+  yields.get(yields.size / 2)
+}
+
+fn mark_outliers(edit readings: [Reading], median: F64, factor: Factor) {
+  claim keeps_labels(readings, old readings)
+
   for edit reading in readings {
     if reading.reason is none and reading.kg_per_m2() is some(found) {
       if found > median * factor or found * factor < median { reading.reason = :outlier }
     }
   }
+}
+
+fn mark_crop(edit readings: [Reading], median: F64?, min_flow: Flow) {
+  claim keeps_labels(readings, old readings)
+
+  for edit reading in readings { reading.is_in_crop = shows_crop(reading, median, min_flow) }
+}
+
+// A sensor idles above zero on a road, so it takes a tenth of the median yield to show a crop. With
+// no flow or no median to judge by, the crop is wherever the combine was on a pass.
+fn shows_crop(reading: Reading, median: F64?, min_flow: Flow) -> Bool {
+  if reading.reason is some(:off_field) { return false }
+  (some(flow), some(usual)) = (reading.step.flow_kg_s, median) else return reading.pass is not none
+  flow >= min_flow and reading.kg_per_m2() is some(found) and found * 10.0 >= usual
 }

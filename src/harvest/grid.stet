@@ -32,13 +32,13 @@ fn Tally.add(edit self, other: Tally) {
 // What the logs say of the field, before it's scaled.
 pub type Survey { pub readonly ground: Ground, tallies: Map<Square, Tally>, whole: Tally }
 
-// Ground is harvested if a combine was cutting there, whether or not its reading was good, since
+// Ground is harvested if it was in crop, whether or not its reading was good, since
 // that grain went over the scale too. If a used reading's move isn't known, it has the patch that
 // it's on.
 pub fn harvested_by(reading: Reading) -> List<Patch> {
   spec swept = ground.swept_by(reading.step, reading.width)
   spec is_discarded = reading.reason is not none and not reading.is_restored
-  claim if is_discarded and reading.pass is none {
+  claim if is_discarded and not reading.is_in_crop {
     result.is_empty()
   } else if is_discarded or reading.step.from is not none {
     result == swept
@@ -49,7 +49,7 @@ pub fn harvested_by(reading: Reading) -> List<Patch> {
   // Where the combine's move is known, no ground counts that its header didn't pass over.
   claim if reading.step.from is not none { result.is_empty() or result == swept }
 
-  if reading.pass is none and not reading.is_used() { return [] }
+  if not reading.is_in_crop and not reading.is_used() { return [] }
   if reading.is_used() and reading.step.from is none {
     return [ground.patch_at(reading.step.to.at)]
   }

@@ -170,9 +170,10 @@ test "at any speed and on any bend, the harvested ground is where the crop stood
     radius = (combine.width + 3.0 * combine.speed_m_s) * (1.0 + 9.0 * rng.float().powi(3))
     is_crop = rng.below(2) == 0
     share = if is_crop { 0.11 + 4.0 * rng.float().powi(3) } else { 0.05 * rng.float() }
+    most = 999.0 / (combine.speed_m_s * combine.width)  // A log's flow is at most 1,000 kg/s.
     for side in [1.0, 1.0, 1.0, -1.0, -1.0, -1.0, -1.0, -1.0, -1.0, 1.0, 1.0, 1.0] {
       combine.bearing += side * (combine.speed_m_s / radius).to_degrees()
-      combine.cut(1, share * crop)
+      combine.cut(1, min(share * crop, most))
       had_crop.push(is_crop)
     }
   }
@@ -188,6 +189,43 @@ test "at any speed and on any bend, the harvested ground is where the crop stood
   harvested = harvested_ground(readings, 10)
   expect harvested.area_m2() == stood.size
   expect stood.all(patch => harvested.is_cut(patch))
+}
+
+fn area_of(combine: Combine, filters: Filters) -> Int {
+  harvested_ground(cleaning.clean([combine.run()], drive.field(), filters), 10).area_m2()
+}
+
+test "discarded ground needs the least flow, whatever it yields" {
+  var crawler = one_pass(4.0, 0, 1.0)
+  crawler.speed_m_s = 0.25
+  crawler.cut(40, 1.0)
+  expect area_of(crawler, Filters { min_flow_kg_s: 2.0 }) == 880
+  expect area_of(crawler, Filters { min_flow_kg_s: 2.1 }) == 800
+}
+
+test "ground that's off the field isn't harvested, whatever it yields" {
+  var combine = Combine(4.0, 4901.0)
+  combine.cut(100, 1.0)
+  expect area_of(combine, Filters {}) == 49 * 16
+}
+
+test "with no median, the passes are the harvested ground" {
+  var combine = one_pass(4.0, 0, 1.0)
+  combine.turn(1.0)
+  combine.cut(50, 0.05)
+  combine.cut(10, 0.0)
+  expect area_of(combine, Filters { min_speed_m_s: 3.0 }) == 1552
+}
+
+test "where the flow is missing, the passes are the harvested ground" {
+  (kg_per_m2, area_m2) = each((1.0, 880), (0.0, 640))
+  var combine = Combine(4.0, 0.0)
+  combine.cut(40, 1.0)
+  combine.cut(15, kg_per_m2)
+
+  // The log stops as the combine does, so the last ten readings have no flow.
+  run = Run { ..combine.run(), samples: combine.samples()[..56] }
+  expect grid_of([run], 10, 1000).area_m2() == area_m2
 }
 
 test "there's no grid without grain" {
@@ -229,10 +267,23 @@ test "however the machines drive, the area is the set of patches that they cut" 
     return
   }
 
+  yields = readings
+    .filter(reading => reading.reason is none | some(:outlier))
+    .filter_map(reading => reading.kg_per_m2())
+    .sorted()
   var patches = Set<ground.Patch>()
   for reading in readings {
-    swept = ground.swept_by(reading.step, reading.width)
-    if reading.pass is not none or reading.is_used() { patches.extend(swept) }
+    had_crop = match (reading.reason, reading.step.flow_kg_s, yields.get(yields.size / 2)) {
+      (some(:off_field), _, _) => false
+      (_, some(flow), some(median)) =>
+        flow >= 0.1 and 10.0 * (reading.kg_per_m2() else 0.0) >= median
+      else => reading.pass is not none
+    }
+
+    if had_crop or reading.is_used() {
+      patches.extend(ground.swept_by(reading.step, reading.width))
+    }
+
     if reading.is_used() and reading.step.from is none {
       patches.add(ground.patch_at(reading.step.to.at))
     }
