@@ -184,6 +184,26 @@ test "a ticket that's entered twice counts once" with scenarios {
   })
 }
 
+test "a ticket that's retyped with other capitals or spaces is refused" with scenarios {
+  with_server(() => {
+    crew = start_farm("ann")
+    (batch, manager) = (crew.open_batch(), crew.manager)
+    expect weigh(manager, batch, "A1", 800, 14).status() == 200
+    for retyped in ["a1", "A1%20"] {
+      refused = weigh(manager, batch, retyped, 800, 14)
+      expect refused.status() == 409 and refused.text_at("error") == "ticket_exists"
+      expect refused.text_at("message").contains(`"A1"`)
+    }
+
+    expect manager.get(batch).int_at("revision") == 2
+    expect weigh(manager, batch, "A1", 900, 14).status() == 200
+    expect weigh(manager, batch, "A%201", 100, 14).status() == 200
+    expect manager.get("{batch}/tickets").int_at("net_kg") == 1000
+    expect manager.delete("{batch}/tickets/A1").status() == 204
+    expect weigh(manager, batch, "a1", 800, 14).status() == 200
+  })
+}
+
 // Red cuts up the field and back, and Green later drives up Red's first pass. That's 1,600 m², and
 // 100 m² for the turn's half circle, where enough grain trickles in to count. Returns the batch's
 // path.
@@ -537,6 +557,19 @@ test "of two uploads of one log at the same moment, one is kept" with scenarios 
     }))
 
     expect statuses.sorted() == [201, 409]
+  })
+}
+
+test "of three spellings of one ticket at the same moment, one is kept" with scenarios {
+  with_server(() => {
+    crew = start_farm("ann")
+    (batch, numbers) = (crew.open_batch(), ["A1", "a1", "A1%20"])
+    statuses = simulate(only: [], () => tasks.map_index(3, at => {
+      weigh(crew.manager, batch, numbers[at], 800, 14).status()
+    }))
+
+    expect statuses.sorted() == [200, 409, 409]
+    expect crew.manager.get("{batch}/tickets").int_at("net_kg") == 800
   })
 }
 
