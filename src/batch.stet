@@ -99,6 +99,15 @@ pub fn Inputs.add_log(edit self, id: Str, take entry: LogEntry) {
 }
 
 pub fn Inputs.put_ticket(edit self, number: Str, ticket: Ticket) {
+  spec is_known = (old @tickets).any((other, _) => other.trim().equals_no_case_ascii(number.trim()))
+
+  // Typing a number again never adds a load, whatever its capitals or the spaces around it.
+  claim if is_known { @tickets.size == old @tickets.size }
+
+  // Any ticket can be corrected, and any other load is taken while there's room.
+  claim if (old @tickets).has(number) or (not is_known and old @tickets.size < 2000) { succeeds }
+  claim if succeeds { @tickets.get(number) == some(ticket) } else { identical(self, old self) }
+
   if @tickets.size >= max_tickets and not @tickets.has(number) {
     fail error.conflict("A batch has at most {max_tickets} tickets.", code: "batch_full")
   }

@@ -22,3 +22,23 @@ test "a batch takes 2,000 tickets, and they can still be corrected" {
   inputs.put_ticket("0", Ticket { ..heaviest, net_kg: 1 })
   expect inputs.standard_kg() == 1_999_000_001
 }
+
+// One way to type the number of one of four loads.
+data Typed { load: Load, is_capital: [Bool; 2], spaces_before: Spaces, spaces_after: Spaces }
+type Load = Int where 0 <= it <= 3
+type Spaces = Int where 0 <= it <= 2
+
+fn Typed.number(self) -> Text {
+  letters = "{if @is_capital[0] { "A" } else { "a" }}{if @is_capital[1] { "Z" } else { "z" }}"
+  "{" ".repeat(@spaces_before)}{letters}{["1", " 1", "é", "É"][@load]}{" ".repeat(@spaces_after)}"
+}
+
+test "however their numbers are typed, the batch weighs each load once" (entries: List<Typed>) {
+  var inputs = empty_inputs()
+  for typed in entries {
+    ticket = Ticket { net_kg: 1 << typed.load, moisture_percent: 14 }
+    inputs.put_ticket(typed.number(), ticket) catch _ {}
+  }
+
+  expect inputs.net_kg() == Set.of(entries.map(typed => typed.load)).keys().sum(load => 1 << load)
+}

@@ -249,3 +249,18 @@ pub fn revisions_rise(before: State, after: State) -> Bool {
       or is_same_revision(contents(was), contents(now))
   })
 }
+
+// Whether no new ticket's number is another's with other capitals, or spaces around it. Twins that
+// were stored before this rule may stay.
+pub fn adds_no_twin_ticket(before: State, after: State) -> Bool {
+  after.batches.all_changes(before.batches, (_, old_row, new_row) => {
+    now = new_row else return true
+    tickets = contents(now).inputs.tickets
+    tickets.all((number, _) => {
+      (old_row is some(was) and contents(was).inputs.tickets.has(number))
+        or tickets.all(
+          (other, _) => other == number or not other.trim().equals_no_case_ascii(number.trim())
+        )
+    })
+  })
+}

@@ -307,3 +307,29 @@ test "only a manager changes a batch's settings, tickets or acceptance" {
   expect ["ann", "otto", "eve"].filter(member => batches_change_by_role(before, after, member))
     == ["ann"]
 }
+
+fn set_ticket(edit state: State, number: Str, net_kg: scale.NetKilograms) {
+  revise(edit state, inputs => {
+    inputs.tickets[number] = scale.Ticket { net_kg, moisture_percent: 14 }
+  })
+}
+
+test "a ticket that's retyped never adds a load, but twins that are stored may stay" {
+  var start = weighed_farm()
+  rule = "a ticket that's retyped never adds a load"
+  expect broken_rule(start, "ann", state => set_ticket(edit state, each("a1", " A1 "), 5)) == rule
+  expect broken_rule(
+    start,
+    "ann",
+    state => for number in ["B2", "b2"] { set_ticket(edit state, number, 5) },
+  ) == rule
+
+  set_ticket(edit start, "a1", 5)
+  for number in ["A1", "a1", "A 1"] {
+    expect broken_rule(start, "ann", state => set_ticket(edit state, number, 6)) == ""
+  }
+
+  expect broken_rule(start, "ann", state => revise(edit state, inputs => {
+    inputs.tickets.retain((number, _) => number != "A1")
+  })) == ""
+}

@@ -87,5 +87,11 @@ pub State is saved_state.Stored {
       rules.revisions_rise(before, after),
     )
     proved require kept_revisions
+
+    kept_loads = tx.keeps_rule(
+      "a ticket that's retyped never adds a load",
+      rules.adds_no_twin_ticket(before, after),
+    )
+    proved require kept_loads
   }
 }
