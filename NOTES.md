@@ -3,8 +3,6 @@
 ## Open questions about the spec
 - **Does a logger's clock wander within the second?** Here rows at 00.002 and 00.998 refuse the whole log.
   Times could be rounded to the nearest second.
-- **Are `A1`, `a1` and `A1 ` one ticket?** Here they're three loads, though such machines or seasons would
-  be one. Matching them would stop a retyped ticket from counting twice, but could replace another's load.
 
 ## Rules that must always hold
 1. The cells of a grid add up to exactly what my trucks weighed, at the standard moisture, in whole
@@ -14,6 +12,7 @@
 4. I accept what I previewed, and it stays that way until I reopen it.
 5. Only my farm's people see its data. Operators only supply logs, and a manager decides the rest.
    An operator can't learn what my tickets say.
+6. Retyping a ticket's number with other capitals, or spaces around it, never adds a load.
 
 ## Other rules
 - A field has one batch for each season. ASCII capitals, and spaces around its name, make no difference.
@@ -48,8 +47,10 @@
 - One factor scales the whole batch, for now. So two sensors that disagree leave stripes in the grid.
 - Kilograms left over from rounding go to the cells that lost the most, and in a tie to the earlier.
 - A ticket is 1 to 1,000,000 kg, and moisture is 0 to 60% of the wet weight, with up to two decimals.
-  Grain that's drier than the standard is adjusted up. Entering a ticket's number again replaces it.
-  The number is 1 to 200 bytes, with no slash.
+  Grain that's drier than the standard is adjusted up. The number is 1 to 200 bytes, with no slash.
+- Entering exactly a ticket's number again replaces it. A new number that differs from one in the batch only
+  in ASCII capitals, or the ASCII spaces around it, gets 409 `ticket_exists`, with the existing number in the
+  message. Such twins that are already stored stay, and each can be replaced or removed.
 - A batch can't be accepted without a ticket, or without grain in a used reading. Once accepted, it
   can't be removed until it's reopened.
 - An operator isn't shown a batch's `revision`, since it would count the tickets. They do see whether

@@ -70,9 +70,10 @@ fn LogEntry.check_numbers(self, numbers: [Int]) {
   }
 }
 
+fn is_same_name(a: Str, b: Str) -> Bool { a.trim().equals_no_case_ascii(b.trim()) }
+
 fn LogEntry.clashes_with(self, other: LogEntry) -> Bool {
-  is_same_machine = @machine.trim().equals_no_case_ascii(other.machine.trim())
-  is_same_machine and @starts <= other.ends and other.starts <= @ends
+  is_same_name(@machine, other.machine) and @starts <= other.ends and other.starts <= @ends
 }
 
 // Everything that a preview and a grid are worked out from. Logs are in the order of their upload.
@@ -108,8 +109,17 @@ pub fn Inputs.put_ticket(edit self, number: Str, ticket: Ticket) {
   claim if (old @tickets).has(number) or (not is_known and old @tickets.size < 2000) { succeeds }
   claim if succeeds { @tickets.get(number) == some(ticket) } else { identical(self, old self) }
 
-  if @tickets.size >= max_tickets and not @tickets.has(number) {
-    fail error.conflict("A batch has at most {max_tickets} tickets.", code: "batch_full")
+  if not @tickets.has(number) {
+    if @tickets.keys().first_where(other => is_same_name(other, number)) is some(twin) {
+      refusal = error.conflict("The batch already has that ticket.", code: "ticket_exists")
+      fail error.with_sentence(refusal, `The batch already has that ticket, as "{number}".`, [
+        ("number", twin),
+      ])
+    }
+
+    if @tickets.size >= max_tickets {
+      fail error.conflict("A batch has at most {max_tickets} tickets.", code: "batch_full")
+    }
   }
 
   @tickets[number] = ticket

@@ -42,3 +42,15 @@ test "however their numbers are typed, the batch weighs each load once" (entries
 
   expect inputs.net_kg() == Set.of(entries.map(typed => typed.load)).keys().sum(load => 1 << load)
 }
+
+test "twins that are already stored can each be replaced, but get no more" {
+  var inputs = empty_inputs()
+  for number in ["A1", "a1"] {
+    inputs.tickets[number] = Ticket { net_kg: 800, moisture_percent: 14 }
+  }
+
+  corrected = Ticket { net_kg: 100, moisture_percent: 14 }
+  inputs.put_ticket(each("A1", "a1"), corrected)
+  expect inputs.put_ticket("A1 ", corrected) fails error.Error { status: 409, .. }
+  expect inputs.net_kg() == 900
+}

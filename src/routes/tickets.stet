@@ -10,9 +10,21 @@ import /src/state { database, State }
 import ./batches
 
 pub fn add_routes(edit router: http.Router<Text>) {
-  router.write("PUT /farms/:farm/batches/:batch/tickets/:number", put)
+  router.with_errors(with_values_filled_in, group => {
+    group.write("PUT /farms/:farm/batches/:batch/tickets/:number", put)
+  })
+
   router.write("DELETE /farms/:farm/batches/:batch/tickets/:number", remove)
   router.read("GET /farms/:farm/batches/:batch/tickets", list)
+}
+
+// An error's own message may be logged, so a ticket's number comes as a value of its sentence.
+fn with_values_filled_in(_request: Request, failure: error.Error) -> Response {
+  (sentence, values) = failure.sentence() else fail failure
+  var message = sentence
+  for (name, value) in values { message = message.replace("\{{name}}", value) }
+  body = json.object().put("error", failure.client_code()).put("message", message)
+  http.json(failure.status, body.finish())
 }
 
 data Weighed is Json { net_kg: NetKilograms, moisture_percent: Moisture }
