@@ -161,6 +161,50 @@ test "an operator uploads a log once, and can take back only their own" with sce
   })
 }
 
+// Uploads a log of the machine "red" that has a row at each of these seconds past 10:00.
+fn Crew.upload_at(self, batch: Str, seconds: [Str]) -> Reply {
+  rows = seconds.map(second => "2026-08-01T10:00:{second}Z,52,1,8\n").join("")
+  path = "{batch}/logs?machine=red&width_m=8&delay_s=1"
+  @operator.post(path, "time,latitude,longitude,flow_kg_s\n{rows}", :text)
+}
+
+test "a log's seconds are counted from its first row, to the nearest" with scenarios {
+  with_server(() => {
+    crew = start_farm("ann")
+    for seconds in [["00.002", "00.998", "02.001"], ["00.502", "01.498", "02.503"]] {
+      batch = crew.open_batch()
+      expect crew.upload_at(batch, seconds).status() == 201
+      readings = crew.manager.get("{batch}/readings")
+      for at in 0..3 {
+        expect readings.text_at("items.{at}.time") == "2026-08-01T10:00:0{at}.000Z"
+        expect readings.json_at("items.{at}.flow_kg_s") == if at < 2 { "8" } else { "null" }
+      }
+    }
+
+    for seconds in [["00.000", "00.400"], ["00.900", "01.100"]] {
+      refused = crew.upload_at(crew.open_batch(), seconds)
+      expect refused.status() == 400 and refused.text_at("message").contains("line 3")
+    }
+  })
+}
+
+test "two logs of a machine are for the same time if they share a second" with scenarios {
+  with_server(() => {
+    crew = start_farm("ann")
+    batch = crew.open_batch()
+
+    // These are the seconds 10 and 11, though the last row's clock says 12.
+    expect crew.upload_at(batch, ["10.700", "12.100"]).status() == 201
+    for seconds in [["09.100", "09.900"], ["11.900", "12.900"]] {
+      expect crew.upload_at(batch, seconds).text_at("error") == "log_exists"
+    }
+
+    for seconds in [["08.900", "10.300"], ["12.000", "13.000"]] {
+      expect crew.upload_at(batch, seconds).status() == 201
+    }
+  })
+}
+
 fn weigh(client: TestClient, batch: Str, number: Str, net_kg: Int, moisture: Int) -> Reply {
   body = json.object().put("net_kg", net_kg).put("moisture_percent", moisture)
   client.put("{batch}/tickets/{number}", body.finish())
