@@ -30,6 +30,32 @@ test "a bad row refuses the file, and names its line" {
   expect why_refused("{header}2026-08-01T10:00:00Z,52,1,8\n{row}\n").contains("line 3")
 }
 
+type Microseconds = Int where 0 <= it < 1_000_000
+
+// A row comes this many seconds after the last, and up to half a second early or late.
+data Tick { seconds: Gap, wander: Microseconds }
+type Gap = Int where 0 <= it <= 10
+
+test "however a clock wanders, each row is in the second that it was meant for" (
+  first_second: i32,
+  phase: Microseconds,
+  ticks: List<Tick>,
+) {
+  starts = Moment.from_seconds(first_second) + phase * 1us
+  var text = "{header}{starts},52,1,8\n", meant: List<Int> = [first_second], elapsed = 0
+  for at, tick in ticks {
+    elapsed += tick.seconds
+    text.add("{starts + elapsed * 1s + tick.wander * 1us - 500ms},52,1,8\n")
+    meant.push(first_second + elapsed)
+    if tick.seconds == 0 {
+      expect why_refused(text).contains("line {at + 3} ")
+      return
+    }
+  }
+
+  expect parse(text).map(sample => sample.second()) == meant
+}
+
 expect why_refused(header) == "the log has no readings"
 expect why_refused("time,latitude,longitude\n2026-08-01T10:00:00Z,52,1\n").contains("flow_kg_s")
 expect parse([0xff, 0xfe]) fails error.Error { status: 400, .. }
