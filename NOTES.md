@@ -1,8 +1,7 @@
 # Notes
 
 ## Open questions about the spec
-- **Does a logger's clock wander within the second?** Here rows at 00.002 and 00.998 refuse the whole log.
-  Times could be rounded to the nearest second.
+None.
 
 ## Rules that must always hold
 1. The cells of a grid add up to exactly what my trucks weighed, at the standard moisture, in whole
@@ -19,7 +18,11 @@
   A field can't be removed while it has a batch, and its origin can't be moved.
 - A log with any bad row is refused whole, with the line. Each row has to be in a later second than
   the one before, with a flow of 0 to 1,000 kg/s.
-- A machine can't have two logs for the same time in one batch.
+- The first row's second is the one that its time is in. Each later row's is that one plus the time since the
+  first row, to the nearest second, with a half going up. The delay and the readings' times go by these
+  seconds, and a log's `ends` is its `starts` plus those that it spans. A log keeps the seconds that it was
+  given when it was uploaded.
+- A machine can't have two logs in one batch that span the same second.
 - Each log stands alone. So a logger that starts a new file in mid-pass loses the delay's worth of grain
   from `logged_kg`, one step of area, and the readings around the join.
 - A header is 1 to 20 m wide, and a delay is 0 to 60 whole seconds. The flow in a log's first seconds,

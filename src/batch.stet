@@ -73,7 +73,9 @@ fn LogEntry.check_numbers(self, numbers: [Int]) {
 fn is_same_name(a: Str, b: Str) -> Bool { a.trim().equals_no_case_ascii(b.trim()) }
 
 fn LogEntry.clashes_with(self, other: LogEntry) -> Bool {
-  is_same_name(@machine, other.machine) and @starts <= other.ends and other.starts <= @ends
+  is_same_name(@machine, other.machine)
+    and @starts.seconds() <= other.ends.seconds()
+    and other.starts.seconds() <= @ends.seconds()
 }
 
 // Everything that a preview and a grid are worked out from. Logs are in the order of their upload.

@@ -41,7 +41,8 @@ fn read_rows(text: Str) -> List<Sample> {
     }
 
     // allow(mass-assignment): every field of a sample is the sender's to set
-    sample = rows.decode<Sample>(csv.RecordOptions { trim_cells: true })
+    var sample = rows.decode<Sample>(csv.RecordOptions { trim_cells: true })
+    if samples.first() is some(first) { sample.time = nearest_tick(first.time, sample.time) }
     if samples.last() is some(previous) and sample.second() <= previous.second() {
       fail error.bad_request("line {rows.line} isn't in a later second than the line before")
     }
@@ -50,4 +51,10 @@ fn read_rows(text: Str) -> List<Sample> {
   }
 
   samples
+}
+
+// A logger's clock wanders, so a row is put a whole number of seconds after the first. A half goes
+// up.
+fn nearest_tick(first: Moment, time: Moment) -> Moment {
+  first + (time - first + 500ms).round_down(1s)
 }

@@ -17,7 +17,7 @@ test "a bad row refuses the file, and names its line" {
   row = each(
     "2026-08-01T10:00:00Z,52,1,8",
     "2026-08-01T09:59:59Z,52,1,8",
-    "2026-08-01T10:00:00.5Z,52,1,8",
+    "2026-08-01T10:00:00.499Z,52,1,8",
     "noon,52,1,8",
     "2026-08-01T10:00:01Z,91,1,8",
     "2026-08-01T10:00:01Z,52,181,8",
