@@ -161,6 +161,21 @@ test "an operator uploads a log once, and can take back only their own" with sce
   })
 }
 
+fn Crew.upload_lane(self, batch: Str, query: Str) -> Reply {
+  @operator.post("{batch}/logs?{query}", drive.csv_of_rows(lane()), :text)
+}
+
+test "an upload with a misspelled delay is refused" with scenarios {
+  with_server(() => {
+    crew = start_farm("ann")
+    batch = crew.open_batch()
+    refused = crew.upload_lane(batch, "machine=red&width_m=8&delay=3")
+    expect refused.status() == 400 and refused.text_at("error") == "unknown_name"
+    expect refused.text_at("message").starts_with("delay: ")
+    expect crew.operator.get("{batch}/logs").int_at("items.size") == 0
+  })
+}
+
 // Uploads a log of the machine "red" that has a row at each of these seconds past 10:00.
 fn Crew.upload_at(self, batch: Str, seconds: [Str]) -> Reply {
   rows = seconds.map(second => "2026-08-01T10:00:{second}Z,52,1,8\n").join("")
