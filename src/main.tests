@@ -176,6 +176,38 @@ test "an upload with a misspelled delay is refused" with scenarios {
   })
 }
 
+test "an upload is taken just if it has no name that would be ignored" (slips: [(u8, u8, Char); 8])
+    with scenarios {
+  with_server(() => {
+    crew = start_farm("ann")
+    batch = crew.open_batch()
+    known = [("machine", "red"), ("width_m", "8"), ("delay_s", "3")]
+    for (which, place, typed) in slips {
+      // A name is cut short at some place, and has any character typed there.
+      (right, value) = known[which % 3]
+      name = "{right[..place % 8]}{typed}"
+      if known.any(((other, _)) => other == name) { continue }
+
+      // It's sent in place of the right name, or beside it, and with or without a value.
+      var pairs = known.map(((other, its)) => "{other}={its}")
+      if which / 3 % 2 == 0 { _ = pairs.remove(which % 3) }
+      pair = if which / 6 % 2 == 0 {
+        "{name.percent_encode()}={value}"
+      } else {
+        name.percent_encode()
+      }
+
+      pairs.insert(Int(place / 8) % (pairs.size + 1), pair)
+      refused = crew.upload_lane(batch, pairs.join("&"))
+      expect refused.status() == 400 and refused.text_at("error") == "unknown_name"
+      expect refused.text_at("field") == name
+    }
+
+    expect crew.manager.get(batch).int_at("revision") == 1
+    expect crew.upload_lane(batch, "delay%5Fs=3&width_m=8&machine=a?b=c&").int_at("delay_s") == 3
+  })
+}
+
 // Uploads a log of the machine "red" that has a row at each of these seconds past 10:00.
 fn Crew.upload_at(self, batch: Str, seconds: [Str]) -> Reply {
   rows = seconds.map(second => "2026-08-01T10:00:{second}Z,52,1,8\n").join("")
