@@ -22,6 +22,8 @@ None.
   first row, to the nearest second, with a half going up. The delay and the readings' times go by these
   seconds, and a log's `ends` is its `starts` plus those that it spans. A log keeps the seconds that it was
   given when it was uploaded.
+- An upload with any query name but `machine`, `width_m` and `delay_s` gets 400 `unknown_name`, which names
+  the first such, and stores nothing.
 - A machine can't have two logs in one batch that span the same second.
 - Each log stands alone. So a logger that starts a new file in mid-pass loses the delay's worth of grain
   from `logged_kg`, one step of area, and the readings around the join.

@@ -1,6 +1,7 @@
 // The combine logs in a batch.
 import error
 import json { Json }
+import url
 import server/http { Created, Reply, Request, Response, SignedIn }
 import server/private_rows { Private }
 import server/saved_state { Tx }
@@ -59,14 +60,30 @@ fn reply(id: Str, entry: LogEntry) -> LogReply {
 
 data Upload is http.Query { machine: Name, width_m: WidthM, delay_s: DelaySeconds = 12 }
 
+// The library ignores a query's other names, so a misspelled delay would be taken as the default.
+fn check_upload_names(request: Request) {
+  query = request.target().cut('?').1 else ""
+  for param in url.parse_query(query) {
+    if param.name is not "machine" | "width_m" | "delay_s" {
+      refusal =
+        error.bad_request("an upload takes only machine, width_m and delay_s", code: "unknown_name")
+      fail error.with_field(refusal, param.name)
+    }
+  }
+}
+
 fn upload(
   caller: SignedIn<Text>,
   request: Request,
   farm: Str,
   batch: Str,
-  about: Upload,
+  query: http.Later<Upload>,
   file: http.Body,
 ) -> Response {
+  // The names come first, so that a misspelled one is named even if the right one is then missing.
+  check_upload_names(request)
+  about = query.read()
+
   // Parsing takes a while, so a stranger is refused first.
   _ = access.viewer_for(database.state(), caller, farm, :work)
   samples = request.compute(() => log_file.parse(file.bytes))
