@@ -524,6 +524,17 @@ fn Crew.discarded_as(self, batch: Str, reason: cleaning.Reason) -> List<Int> {
   List.filled_by(found.int_at("total"), at => found.int_at("items.{at}.number"))
 }
 
+test "the delay is 12 s unless it's given" with scenarios {
+  with_server(() => {
+    crew = start_farm("ann")
+    for (given, delay_s, first_missing) in [("", 12, 40), ("&delay_s=3", 3, 49)] {
+      batch = crew.open_batch()
+      expect crew.upload_lane(batch, "machine=red&width_m=8{given}").int_at("delay_s") == delay_s
+      expect crew.discarded_as(batch, :flow_missing) == from_to(first_missing, 51)
+    }
+  })
+}
+
 test "a road isn't harvested, though the sensor idles on it" with scenarios {
   with_server(() => {
     crew = start_farm("ann")
