@@ -1,7 +1,10 @@
 # Notes
 
 ## Open questions about the spec
-None.
+- **Should a road that's driven twice be able to count as harvested?** Here it can. A drive with the sensor
+  idling is still a pass, so a second one overlaps it, and its yield is that of the sliver that's left. Two
+  drives at 2 m/s and 0.25 kg/s, 1 m apart, count in full beside a crop of 1 kg/m². The yield could be taken
+  over the whole swath, but then a pass that finishes a thin strip of crop might be left out.
 
 ## Rules that must always hold
 1. The cells of a grid add up to exactly what my trucks weighed, at the standard moisture, in whole
@@ -37,6 +40,9 @@ None.
   `min_flow_kg_s` and its yield is at least a tenth of the batch's median. The yield and the median are the
   outlier filter's. If its flow is missing, or the batch has no median, it counts just if it's on a pass.
   An `off_field` reading's never counts.
+- Overlaps go by the passes, and not by the harvested ground. So a turn leaves no stubble, and a road can.
+- A preview is worked out afresh, so it can differ from a grid that an older version made, until the batch is
+  reopened and accepted again.
 - A partly cut cell counts only its cut ground.
 - Ground belongs to the machine that cut it first by the logs' clocks. In a tie, it's the earlier upload.
 - An overlap is judged across the header, in strips of 1 to 2 m, so it can be out by one strip.

@@ -32,9 +32,8 @@ fn Tally.add(edit self, other: Tally) {
 // What the logs say of the field, before it's scaled.
 pub type Survey { pub readonly ground: Ground, tallies: Map<Square, Tally>, whole: Tally }
 
-// Ground is harvested if it was in crop, whether or not its reading was good, since
-// that grain went over the scale too. If a used reading's move isn't known, it has the patch that
-// it's on.
+// Ground is harvested if it was in crop, whether or not its reading was good, since that grain went
+// over the scale too. If a used reading's move isn't known, it has the patch that it's on.
 pub fn harvested_by(reading: Reading) -> List<Patch> {
   spec swept = ground.swept_by(reading.step, reading.width)
   spec is_discarded = reading.reason is not none and not reading.is_restored
