@@ -1,10 +1,7 @@
 # Notes
 
 ## Open questions about the spec
-- **Should a road that's driven twice be able to count as harvested?** Here it can. A drive with the sensor
-  idling is still a pass, so a second one overlaps it, and its yield is that of the sliver that's left. Two
-  drives at 2 m/s and 0.25 kg/s, 1 m apart, count in full beside a crop of 1 kg/m². The yield could be taken
-  over the whole swath, but then a pass that finishes a thin strip of crop might be left out.
+None.
 
 ## Rules that must always hold
 1. The cells of a grid add up to exactly what my trucks weighed, at the standard moisture, in whole
@@ -13,8 +10,11 @@
 3. No reading vanishes. Each one is used, or is discarded with a reason, and I can restore it.
 4. I accept what I previewed, and it stays that way until I reopen it.
 5. Only my farm's people see its data. Operators only supply logs, and a manager decides the rest.
-   An operator can't learn what my tickets say.
+   An operator can't learn what my tickets say, including their spans and the factors.
 6. Retyping a ticket's number with other capitals, or spaces around it, never adds a load.
+7. No logged grain is weighed in two different spans.
+8. Spans only move grain between cells. They never change the total, the harvested area or any reading's
+   reason.
 
 ## Other rules
 - A field has one batch for each season. ASCII capitals, and spaces around its name, make no difference.
@@ -41,6 +41,8 @@
   outlier filter's. If its flow is missing, or the batch has no median, it counts just if it's on a pass.
   An `off_field` reading's never counts.
 - Overlaps go by the passes, and not by the harvested ground. So a turn leaves no stubble, and a road can.
+  A road that's driven twice may then count as harvested, since the second drive's yield is that of the
+  sliver that's left.
 - A preview is worked out afresh, so it can differ from a grid that an older version made, until the batch is
   reopened and accepted again.
 - A partly cut cell counts only its cut ground.
@@ -55,13 +57,34 @@
 - A reading for which the combine stood still has no yield, so it's never an outlier.
 - Cut ground that no used reading measured gets the yield of the cells around it, or else the whole
   field's. A cell with no used reading that has a flow is marked `is_estimated`.
-- One factor scales the whole batch, for now. So two sensors that disagree leave stripes in the grid.
 - Kilograms left over from rounding go to the cells that lost the most, and in a tie to the earlier.
 - A ticket is 1 to 1,000,000 kg, and moisture is 0 to 60% of the wet weight, with up to two decimals.
   Grain that's drier than the standard is adjusted up. The number is 1 to 200 bytes, with no slash.
 - Entering exactly a ticket's number again replaces it. A new number that differs from one in the batch only
   in ASCII capitals, or the ASCII spaces around it, gets 409 `ticket_exists`, with the existing number in the
   message. Such twins that are already stored stay, and each can be replaced or removed.
+- A ticket's span is its `machine`, `from` and `to`. It has all three or none, with null as not given, and
+  `from` is before `to`. Otherwise it gets 400. Times are kept to the microsecond, and shown in UTC.
+  Replacing a ticket replaces its span.
+- Machines' names match, in logs and in tickets, whatever their ASCII capitals or the ASCII spaces around
+  them. Tickets and logs come in either order, and a span never stops a change to a log.
+- A span holds its machine's readings, from any log, whose time is at or after `from` and before `to`. That's
+  the whole second that the list of readings shows. Its logged grain counts them all, discarded or not.
+- A machine's tickets with the same two instants share a span, and their weights add. Any other overlap
+  between one machine's spans gets 409 `span_overlaps`, with the first overlapped ticket's number. A ticket
+  never clashes with the one that it replaces, but does with another that shared its span.
+- Factors use net weights, and nothing is rounded on the way. A machine with spans has their weight over
+  their logged grain, each summed, and no factor if any of them logged none. The rest share the weight
+  that's left, once those machines' grain is corrected, over their own logged grain. They have no factor if
+  they logged none, or if any span did.
+- A preview's `machines` are ordered and spelled as in their first uploads, and then come any that only
+  tickets name, as in the list of tickets. Spans are in time order. `logged_kg` is in whole kilograms, and
+  `factor` has three decimals.
+- On acceptance, each used reading's grain is multiplied by its machine's factor, for estimates too, and then
+  the grid is scaled to all the tickets. A batch with no span isn't corrected or refused, whatever its factor.
+- A batch with a span can't be accepted while a span has no logged grain (409 `empty_span`, with its first
+  ticket's number), or else while a factor is under 0.5 or over 2 (409 `bad_factor`, with the first such
+  machine). Those come before `no_grain` and `too_large`.
 - A batch can't be accepted without a ticket, or without grain in a used reading. Once accepted, it
   can't be removed until it's reopened.
 - An operator isn't shown a batch's `revision`, since it would count the tickets. They do see whether
