@@ -295,6 +295,80 @@ test "a ticket that's retyped with other capitals or spaces is refused" with sce
   })
 }
 
+// A load that one machine cut alone. The times are in UTC.
+data Load {
+  net_kg: Int,
+  machine: Text,
+  from: Text,
+  to: Text,
+  moisture: Int = 14,
+  day: Text = "2026-08-01",
+}
+
+fn the_check() -> Load {
+  Load { net_kg: 400, machine: "green", from: "10:00:10", to: "10:00:30" }
+}
+
+fn weigh_alone(client: TestClient, batch: Str, number: Str, load: Load) -> Reply {
+  weight = json.object().put("net_kg", load.net_kg).put("moisture_percent", load.moisture)
+  body = weight
+    .put("machine", load.machine)
+    .put("from", "{load.day}T{load.from}Z")
+    .put("to", "{load.day}T{load.to}Z")
+  client.put("{batch}/tickets/{number}", body.finish())
+}
+
+fn span_at(reply: Reply, prefix: Str) -> List<Text> {
+  ["machine", "from", "to"].map(name => reply.json_at("{prefix}{name}"))
+}
+
+test "a ticket keeps its span until it's replaced" with scenarios {
+  with_server(() => {
+    crew = start_farm("ann")
+    (batch, manager) = (crew.open_batch(), crew.manager)
+    span: List<Text> = [`"green"`, `"2026-08-01T10:00:10.000Z"`, `"2026-08-01T10:00:30.000Z"`]
+    expect span_at(weigh_alone(manager, batch, "A1", the_check()), "") == span
+    kill()
+    start([])
+    listed = manager.get("{batch}/tickets")
+    expect span_at(listed, "items.0.") == span and listed.int_at("net_kg") == 400
+
+    no_span: List<Text> = ["null", "null", "null"]
+    expect span_at(weigh(manager, batch, "A1", 400, 14), "") == no_span
+    expect span_at(manager.get("{batch}/tickets"), "items.0.") == no_span
+    nulls = `{"net_kg":400,"moisture_percent":14,"machine":null,"from":null,"to":null}`
+    expect span_at(manager.put("{batch}/tickets/A2", nulls), "") == no_span
+  })
+}
+
+test "a span needs a machine and two times, in order" with scenarios {
+  with_server(() => {
+    crew = start_farm("ann")
+    (batch, manager) = (crew.open_batch(), crew.manager)
+    (green, early, late) = (`"machine":"green"`, `"2026-08-01T10:00:10Z"`, `"2026-08-01T10:00:30Z"`)
+    faulty = [
+      green,
+      "\"from\":{early}",
+      "\"to\":{late}",
+      "{green},\"from\":{early}",
+      "{green},\"from\":null,\"to\":{late}",
+      "\"from\":{early},\"to\":{late}",
+      "\"machine\":\"\",\"from\":{early},\"to\":{late}",
+      "{green},\"from\":{early},\"to\":{early}",
+      "{green},\"from\":{late},\"to\":{early}",
+      "{green},\"from\":{early},\"to\":\"2026-08-01T11:00:00+01:00\"",
+      "{green},\"from\":{early},\"to\":\"2026-08-01T11:00:00\"",
+    ]
+
+    for fields in faulty {
+      body = "\{\"net_kg\":400,\"moisture_percent\":14,{fields}}"
+      expect manager.put("{batch}/tickets/A1", body).status() == 400
+    }
+
+    expect manager.get(batch).int_at("revision") == 1
+  })
+}
+
 // Red cuts up the field and back, and Green later drives up Red's first pass. That's 1,600 m², and
 // 100 m² for the turn's half circle, where enough grain trickles in to count. Returns the batch's
 // path.
@@ -311,6 +385,17 @@ fn Crew.harvest(self) -> Text {
   expect upload(@operator, batch, "{@manager.name}-green", green).status() == 201
   expect weigh(@manager, batch, "{@manager.name}-1", 1300, 20).status() == 200
   batch
+}
+
+// All that Red cut in `harvest`.
+fn Crew.reds_load(self) -> Load {
+  Load {
+    net_kg: 1300,
+    machine: "{@manager.name}-red",
+    from: "17:00:00",
+    to: "18:00:00",
+    day: "2026-07-25",
+  }
 }
 
 fn discarded_by(preview: Reply, reason: cleaning.Reason) -> Int {
@@ -753,6 +838,7 @@ fn set_up_customer(name: Str) -> Customer {
   hire(manager, farm, spare, "manager")
   spare_path = "{farm}/people/{manager.get("{farm}/people").text_at("items.2.id")}"
   batch = crew.harvest()
+  _ = weigh_alone(manager, batch, "{name}-1", crew.reds_load())
 
   // A log that's gone again can be uploaded once more.
   blue = upload(operator, batch, "{name}-blue", one_pass(40.0, 0, 1.0))

@@ -5,8 +5,12 @@ pub type Percent = Decimal(2)
 pub type Moisture = Percent where 0 <= it <= 60
 pub type NetKilograms = Int where 1 <= it <= 1_000_000
 
-// One load over the scale, without the truck's own weight.
-pub data Ticket { net_kg: NetKilograms, moisture_percent: Moisture }
+// A stretch of one machine's work. It begins at `from`, and ends just before `to`.
+pub data Span { machine: Text, from: Moment, to: Moment } where from < to
+
+// One load over the scale, without the truck's own weight. It has a span if one machine cut it
+// alone.
+pub data Ticket { net_kg: NetKilograms, moisture_percent: Moisture, span: Span? = none }
 
 // The part of the grain that isn't water, in ten-thousandths.
 fn dry_share(moisture: Moisture) -> Int { 10_000 - moisture.units }

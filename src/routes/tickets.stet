@@ -5,7 +5,7 @@ import server/http { Request, Response, SignedIn }
 import server/verbs { Verbs }
 import /src/access
 import /src/farm { Name }
-import /src/harvest/scale { Moisture, NetKilograms, Ticket }
+import /src/harvest/scale { Moisture, NetKilograms, Span, Ticket }
 import /src/state { database, State }
 import ./batches
 
@@ -27,12 +27,46 @@ fn with_values_filled_in(_request: Request, failure: error.Error) -> Response {
   http.json(failure.status, body.finish())
 }
 
-data Weighed is Json { net_kg: NetKilograms, moisture_percent: Moisture }
-pub data TicketReply is Json { number: Text, net_kg: Int, moisture_percent: Moisture }
+data Weighed is Json {
+  net_kg: NetKilograms,
+  moisture_percent: Moisture,
+  machine: Name? = none,
+  from: Moment? = none,
+  to: Moment? = none,
+}
+
+fn Weighed.span(self) -> Span? {
+  match (@machine, @from, @to) {
+    (none, none, none) => none
+    (some(machine), some(from), some(to)) if from < to => Span { machine, from, to }
+    (some(_), some(_), some(_)) => fail error.bad_request("from has to be before to")
+    else => fail error.bad_request("a ticket has all of machine, from and to, or none of them")
+  }
+}
+
+pub data TicketReply {
+  number: Text,
+  net_kg: Int,
+  moisture_percent: Moisture,
+  machine: Text?,
+  from: Moment?,
+  to: Moment?,
+}
+
+pub TicketReply is Json { writes_null = true }
+
 pub data Tickets is Json { items: List<TicketReply>, net_kg: Int, standard_kg: Int }
 
 fn reply(number: Str, ticket: Ticket) -> TicketReply {
-  TicketReply { number, net_kg: ticket.net_kg, moisture_percent: ticket.moisture_percent }
+  Ticket { net_kg, moisture_percent, span } = ticket
+  TicketReply {
+    number,
+    net_kg,
+    moisture_percent,
+    machine: span?.machine,
+    from: span?.from,
+    to: span?.to,
+  }
 }
 
 // A ticket goes by the number that's printed on it, so entering it again corrects it.
@@ -44,7 +78,12 @@ fn put(
   number: Name,
   sent: Weighed,
 ) -> Response {
-  ticket = Ticket { net_kg: sent.net_kg, moisture_percent: sent.moisture_percent }
+  ticket = Ticket {
+    net_kg: sent.net_kg,
+    moisture_percent: sent.moisture_percent,
+    span: sent.span(),
+  }
+
   database.write(request, caller, (state, tx) => {
     viewer = access.writer_for(state, tx, farm, :manage)
     _ = batches.revise(edit state, viewer, batch, inputs => inputs.put_ticket(number, ticket))
