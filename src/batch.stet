@@ -6,7 +6,7 @@ import ./farm { Name }
 import ./harvest/cleaning { Filters, Reading }
 import ./harvest/grid { Grid }
 import ./harvest/ground { CellSize, WidthM }
-import ./harvest/scale { Moisture, Ticket }
+import ./harvest/scale { Moisture, Span, Ticket }
 import ./harvest/track { DelaySeconds }
 
 const max_logs = 500
@@ -78,6 +78,38 @@ fn LogEntry.clashes_with(self, other: LogEntry) -> Bool {
     and other.starts.seconds() <= @ends.seconds()
 }
 
+// Tickets with the same two instants share one span, so those don't clash.
+pub fn spans_clash(one: Ticket, other: Ticket) -> Bool {
+  (some(a), some(b)) = (one.span, other.span) else return false
+  a.from < b.to
+    and b.from < a.to
+    and (a.from != b.from or a.to != b.to)
+    and is_same_name(a.machine, b.machine)
+}
+
+spec fn holds(span: Span, machine: Str, time: Moment) -> Bool {
+  span.machine.trim().equals_no_case_ascii(machine.trim()) and span.from <= time < span.to
+}
+
+// Two tickets clash just if some moment of a machine's work could be weighed in two different
+// spans.
+pub proof fn clash_is_weighing_twice(one: Ticket, other: Ticket, machine: Str, time: Moment) {
+  claim if one.span is some(a)
+      and other.span is some(b)
+      and holds(a, machine, time)
+      and holds(b, machine, time) {
+    spans_clash(one, other) or (a.from == b.from and a.to == b.to)
+  }
+
+  claim if spans_clash(one, other) {
+    one.span is some(a)
+      and other.span is some(b)
+      and (a.from != b.from or a.to != b.to)
+      and holds(a, a.machine, max(a.from, b.from))
+      and holds(b, a.machine, max(a.from, b.from))
+  }
+}
+
 // Everything that a preview and a grid are worked out from. Logs are in the order of their upload.
 pub data Inputs {
   settings: Settings,
@@ -103,12 +135,19 @@ pub fn Inputs.add_log(edit self, id: Str, take entry: LogEntry) {
 
 pub fn Inputs.put_ticket(edit self, number: Str, ticket: Ticket) {
   spec is_known = (old @tickets).any((other, _) => other.trim().equals_no_case_ascii(number.trim()))
+  spec overlaps = (old @tickets).any((other, its) => other != number and spans_clash(its, ticket))
 
   // Typing a number again never adds a load, whatever its capitals or the spaces around it.
   claim if is_known { @tickets.size == old @tickets.size }
 
-  // Any ticket can be corrected, and any other load is taken while there's room.
-  claim if (old @tickets).has(number) or (not is_known and old @tickets.size < 2000) { succeeds }
+  // Unless its span overlaps another ticket's, any ticket can be corrected, and any other load is
+  // taken while there's room.
+  claim if overlaps {
+    fails
+  } else if (old @tickets).has(number) or (not is_known and old @tickets.size < 2000) {
+    succeeds
+  }
+
   claim if succeeds { @tickets.get(number) == some(ticket) } else { identical(self, old self) }
 
   if not @tickets.has(number) {
@@ -121,6 +160,15 @@ pub fn Inputs.put_ticket(edit self, number: Str, ticket: Ticket) {
 
     if @tickets.size >= max_tickets {
       fail error.conflict("A batch has at most {max_tickets} tickets.", code: "batch_full")
+    }
+  }
+
+  for other, its in @tickets {
+    if other != number and spans_clash(its, ticket) {
+      refusal = error.conflict("That span overlaps another ticket's.", code: "span_overlaps")
+      fail error.with_sentence(refusal, `That span overlaps the one on ticket "{number}".`, [
+        ("number", other),
+      ])
     }
   }
 

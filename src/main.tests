@@ -369,6 +369,29 @@ test "a span needs a machine and two times, in order" with scenarios {
   })
 }
 
+test "one machine's spans can't overlap" with scenarios {
+  with_server(() => {
+    crew = start_farm("ann")
+    (batch, manager) = (crew.open_batch(), crew.manager)
+    _ = weigh_alone(manager, batch, "A1", the_check())
+    later = Load { net_kg: 200, machine: "Green", from: "10:00:29", to: "10:00:40" }
+    refused = weigh_alone(manager, batch, "A2", later)
+    expect refused.status() == 409 and refused.text_at("error") == "span_overlaps"
+    expect refused.text_at("message").contains(`"A1"`)
+    expect manager.get(batch).int_at("revision") == 2
+    expect weigh_alone(manager, batch, "A2", Load { ..later, machine: "red" }).status() == 200
+
+    moved = Load { ..the_check(), from: "10:00:15", to: "10:00:35" }
+    expect weigh_alone(manager, batch, "A1", moved).status() == 200
+
+    // Once another ticket shares its span, it can't be moved to overlap that one.
+    expect weigh_alone(manager, batch, "A3", moved).status() == 200
+    expect weigh_alone(manager, batch, "A1", the_check()).text_at("message").contains(`"A3"`)
+    next = Load { ..later, from: "10:00:35" }
+    expect weigh_alone(manager, batch, "A1", next).status() == 200
+  })
+}
+
 // Red cuts up the field and back, and Green later drives up Red's first pass. That's 1,600 m², and
 // 100 m² for the turn's half circle, where enough grain trickles in to count. Returns the batch's
 // path.
@@ -757,6 +780,20 @@ test "of three spellings of one ticket at the same moment, one is kept" with sce
 
     expect statuses.sorted() == [200, 409, 409]
     expect crew.manager.get("{batch}/tickets").int_at("net_kg") == 800
+  })
+}
+
+test "of three overlapping spans at the same moment, one is kept" with scenarios {
+  with_server(() => {
+    crew = start_farm("ann")
+    batch = crew.open_batch()
+    statuses = simulate(only: [], () => tasks.map_index(3, at => {
+      weigh_alone(crew.manager, batch, "A{at}", Load { ..the_check(), from: "10:00:1{at}" })
+        .status()
+    }))
+
+    expect statuses.sorted() == [200, 409, 409]
+    expect crew.manager.get("{batch}/tickets").int_at("net_kg") == 400
   })
 }
 

@@ -4,7 +4,7 @@
 // which are also proved for every route.
 import server/private_rows { Private }
 import server/saved_state { Tx }
-import ./batch { Batch, Inputs }
+import ./batch { Batch, Inputs, spans_clash }
 import ./farm { Farm, Role }
 import ./state { State }
 
@@ -261,6 +261,19 @@ pub fn adds_no_twin_ticket(before: State, after: State) -> Bool {
         or tickets.all(
           (other, _) => other == number or not other.trim().equals_no_case_ascii(number.trim())
         )
+    })
+  })
+}
+
+// Whether each ticket that's new or changed keeps clear of the other spans in its batch. No span
+// was stored before this rule, so no two ever clash.
+pub fn keeps_spans_apart(before: State, after: State) -> Bool {
+  after.batches.all_changes(before.batches, (_, old_row, new_row) => {
+    now = new_row else return true
+    tickets = contents(now).inputs.tickets
+    tickets.all((number, ticket) => {
+      (old_row is some(was) and contents(was).inputs.tickets.get(number) == some(ticket))
+        or tickets.all((_, other) => not spans_clash(other, ticket))
     })
   })
 }

@@ -333,3 +333,29 @@ test "a ticket that's retyped never adds a load, but twins that are stored may s
     inputs.tickets.retain((number, _) => number != "A1")
   })) == ""
 }
+
+fn set_span(edit state: State, number: Str, machine: Str, from: u8, to: u8) {
+  span = scale.Span { machine, from: Moment.from_seconds(from), to: Moment.from_seconds(to) }
+  revise(edit state, inputs => {
+    inputs.tickets[number] = scale.Ticket { net_kg: 5, moisture_percent: 14, span }
+  })
+}
+
+test "no grain is weighed in two different spans" {
+  var start = weighed_farm()
+  set_span(edit start, "B1", "red", 10, 20)
+  rule = "no grain is weighed in two different spans"
+
+  // A1 is corrected, and B2 is new.
+  number = each("A1", "B2")
+  (machine, from, to, expected) = each(
+    (" Red", 19, 30, rule),
+    ("red", 10, 19, rule),
+    ("red", 0, 30, rule),
+    ("red", 10, 20, ""),
+    ("red", 20, 30, ""),
+    ("green", 15, 25, ""),
+  )
+  expect broken_rule(start, "ann", state => set_span(edit state, number, machine, u8(from), u8(to)))
+    == expected
+}

@@ -93,5 +93,11 @@ pub State is saved_state.Stored {
       rules.adds_no_twin_ticket(before, after),
     )
     proved require kept_loads
+
+    kept_spans = tx.keeps_rule(
+      "no grain is weighed in two different spans",
+      rules.keeps_spans_apart(before, after),
+    )
+    proved require kept_spans
   }
 }
