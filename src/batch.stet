@@ -7,6 +7,7 @@ import ./harvest/cleaning { Filters, Reading }
 import ./harvest/grid { Grid }
 import ./harvest/ground { CellSize, WidthM }
 import ./harvest/scale { Moisture, Span, Ticket }
+import ./harvest/sensors { Machine }
 import ./harvest/track { DelaySeconds }
 
 const max_logs = 500
@@ -181,7 +182,11 @@ pub fn Inputs.standard_kg(self) -> Int {
   scale.standard_kg(@tickets.values(), @settings.standard_moisture_percent)
 }
 
-// `readings` are those of these logs, once they've been cleaned.
+// Here and below, `readings` are those of these logs, once they've been cleaned.
+pub fn Inputs.machines(self, readings: [Reading]) -> List<Machine> {
+  sensors.calibrate(@logs.map((_, entry) => entry.machine), @tickets, readings)
+}
+
 fn Inputs.grid_from(self, readings: [Reading]) -> Grid {
   claim if succeeds {
     result.cells.sum(cell => cell.kg)

@@ -301,7 +301,7 @@ data Load {
   machine: Text,
   from: Text,
   to: Text,
-  moisture: Int = 14,
+  moisture: F64 = 14.0,
   day: Text = "2026-08-01",
 }
 
@@ -687,6 +687,135 @@ test "a bend is harvested if it's in the crop" with scenarios {
     crew.restore(batch, from_to(52, 66))
     expect crew.area_m2(batch) == 1852
     expect crew.area_m2(crew.batch_of(there_and_back(0.2))) == 1600
+  })
+}
+
+// Uploads 100 m at 2 m/s with a header of 10 m, from that minute past 10:00 on 2026-08-01.
+fn Crew.cut_lane(self, batch: Str, machine: Str, east: F64, flow: log_file.Flow, minute: Int = 0) {
+  rows = straight_on([(east, 0.0, flow)], 50, 2.0, flow)
+  log = drive.csv_of_rows(rows, 1_785_578_400 + 60 * minute)
+  expect @operator.post("{batch}/logs?machine={machine}&width_m=10&delay_s=0", log, :text).status()
+    == 201
+}
+
+fn Crew.enter(self, batch: Str, number: Str, load: Load) {
+  expect weigh_alone(@manager, batch, number, load).status() == 200
+}
+
+// Red and Green cut side by side, and log 1,020 and 1,224 kg. The loads that a machine cut alone
+// are A1 and on, and the mixed ones follow. Returns the batch's path.
+fn Crew.two_lanes(self, alone: [Load], mixed_kg: [Int]) -> Text {
+  batch = @open_batch()
+  @cut_lane(batch, "red", 5.0, 20.0)
+  @cut_lane(batch, "green", 15.0, 24.0)
+  for at, load in alone { @enter(batch, "A{at + 1}", load) }
+  for at, kg in mixed_kg {
+    expect weigh(@manager, batch, "A{alone.size + at + 1}", kg, 14).status() == 200
+  }
+
+  batch
+}
+
+// Each machine's name and factor, as in "red 1, green 0.833".
+fn Crew.factors(self, batch: Str) -> Text {
+  preview = @manager.get("{batch}/preview")
+  List
+    .filled_by(preview.int_at("machines.size"), at => {
+      "{preview.text_at("machines.{at}.machine")} {preview.json_at("machines.{at}.factor")}"
+    })
+    .join(", ")
+}
+
+fn Crew.span_weights(self, batch: Str, machine: Int) -> List<(Int, Int)> {
+  (preview, spans) = (@manager.get("{batch}/preview"), "machines.{machine}.spans")
+  List.filled_by(preview.int_at("{spans}.size"), at => {
+    (preview.int_at("{spans}.{at}.net_kg"), preview.int_at("{spans}.{at}.logged_kg"))
+  })
+}
+
+test "a load that one machine cut alone puts its sensor right" with scenarios {
+  with_server(() => {
+    crew = start_farm("ann")
+    batch = crew.two_lanes([], [400, 1640])
+    expect crew.factors(batch) == "red 0.909, green 0.909"
+
+    crew.enter(batch, "A1", the_check())
+    preview = crew.manager.get("{batch}/preview")
+    expect preview.json_at("machines.0")
+      == `{"machine":"red","logged_kg":1020,"factor":1,"spans":[]}`
+    expect (preview.int_at("machines.1.logged_kg"), preview.json_at("machines.1.factor"))
+      == (1224, "0.833")
+    expect preview.json_at("machines.1.spans")
+      == `[{"from":"2026-08-01T10:00:10.000Z","to":"2026-08-01T10:00:30.000Z","net_kg":400,"logged_kg":480}]`
+  })
+}
+
+test "a factor goes by the wet weight, however the machine's name is typed" with scenarios {
+  with_server(() => {
+    crew = start_farm("ann")
+    batch = crew.two_lanes([Load { ..the_check(), machine: " GREEN", moisture: 22.6 }], [1640])
+    expect crew.factors(batch) == "red 1, green 0.833"
+  })
+}
+
+test "tickets with the same two instants share a span" with scenarios {
+  with_server(() => {
+    crew = start_farm("ann")
+    batch =
+      crew.two_lanes([Load { net_kg: 600, machine: "green", from: "10:00:00", to: "10:01:00" }], [])
+    in_another_zone = `{"net_kg":420,"moisture_percent":14,"machine":"green",`
+      + `"from":"2026-08-01T11:00:00+01:00","to":"2026-08-01T11:01:00+01:00"}`
+    expect crew.manager.put("{batch}/tickets/A2", in_another_zone).status() == 200
+    _ = weigh(crew.manager, batch, "A3", 1020, 14)
+    expect crew.span_weights(batch, 1) == [(1020, 1224)]
+  })
+}
+
+test "every machine may have a span, and one may have several" with scenarios {
+  with_server(() => {
+    crew = start_farm("ann")
+    reds = Load { net_kg: 200, machine: "red", from: "10:00:10", to: "10:00:20" }
+    both = crew.two_lanes([the_check(), reds], [2400])
+    expect crew.factors(both) == "red 1, green 0.833"
+
+    greens = Load { net_kg: 320, machine: "green", from: "10:00:30", to: "10:00:40" }
+    twice = crew.two_lanes([the_check(), greens], [1524])
+    expect crew.factors(twice) == "red 1, green 1"
+    expect crew.span_weights(twice, 1) == [(400, 480), (320, 240)]
+  })
+}
+
+test "a span runs across a machine's logs, and the rest share a factor" with scenarios {
+  with_server(() => {
+    crew = start_farm("ann")
+    reds = Load { net_kg: 400, machine: "red", from: "10:00:41", to: "10:01:10" }
+    across = crew.two_lanes([reds], [2660])
+    crew.cut_lane(across, "Red", 25.0, 20.0, minute: 1)
+    expect crew.factors(across) == "red 1, green 0.833"
+    expect crew.manager.get("{across}/preview").int_at("machines.0.logged_kg") == 2040
+    expect crew.span_weights(across, 0) == [(400, 400)]
+
+    three = crew.two_lanes([Load { ..the_check(), machine: "red" }], [2660])
+    crew.cut_lane(three, "blue", 25.0, 24.0)
+    expect crew.factors(three) == "red 1, green 0.833, blue 0.833"
+  })
+}
+
+test "a span never stops a log from being uploaded, corrected or removed" with scenarios {
+  with_server(() => {
+    crew = start_farm("ann")
+    (batch, manager) = (crew.open_batch(), crew.manager)
+    crew.enter(batch, "A1", Load { ..the_check(), machine: "GREEN" })
+    expect crew.factors(batch) == "GREEN null"
+    crew.cut_lane(batch, "green", 15.0, 24.0)
+    expect crew.factors(batch) == "green 0.833"
+
+    // The span's last five readings now have no flow.
+    log = first_log(manager, batch)
+    expect manager.patch(log, `{"delay_s":26}`).status() == 200
+    expect crew.span_weights(batch, 0) == [(400, 360)]
+    expect crew.operator.delete(log).status() == 204
+    expect crew.factors(batch) == "GREEN null"
   })
 }
 

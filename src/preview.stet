@@ -3,6 +3,7 @@ import json { Json }
 import ./batch { Batch }
 import ./harvest/cleaning { Reading, Reason, Status }
 import ./harvest/grid
+import ./harvest/sensors { Machine }
 
 // A reading that several filters would remove counts under the first.
 pub data FilterEffect {
@@ -12,6 +13,10 @@ pub data FilterEffect {
   discarded_kg: Int,
   restored: Int,
 }
+
+pub data SpanSummary { from: Moment, to: Moment, net_kg: Int, logged_kg: Int }
+pub data MachineSummary { machine: Text, logged_kg: Int, factor: F64?, spans: List<SpanSummary> }
+pub MachineSummary is Json { writes_null = true }
 
 // `logged_kg` is by the combines' sensors, and `net_kg` is by the scale. If they're far apart, a
 // log or a ticket is probably missing. There's no area if the grid would be too large.
@@ -27,6 +32,7 @@ pub data Preview {
   net_kg: Int,
   standard_kg: Int,
   harvested_area_m2: Int?,
+  machines: List<MachineSummary>,
 }
 
 pub Preview is Json { writes_null = true }
@@ -56,6 +62,7 @@ pub fn Preview.new(batch: Batch, readings: [Reading]) -> Preview {
     net_kg: batch.inputs.net_kg(),
     standard_kg: batch.inputs.standard_kg(),
     harvested_area_m2: harvested_area(batch, readings),
+    machines: batch.inputs.machines(readings).map(summary_of),
   }
 }
 
@@ -102,7 +109,30 @@ fn grain_kg(readings: [Reading], is_wanted: fn(Reading) -> Bool) -> Int {
     if is_wanted(reading) and reading.step.grain_kg() is some(kg) { total += kg }
   }
 
-  total.round().to_int() else panic("flows are bounded")
+  whole_kg(total)
+}
+
+fn whole_kg(kg: F64) -> Int { kg.round().to_int() else panic("flows are bounded") }
+
+fn summary_of(machine: Machine) -> MachineSummary {
+  MachineSummary {
+    machine: machine.name,
+    logged_kg: whole_kg(machine.logged_kg),
+    factor: shown_factor(machine),
+    spans: machine.spans.map(span => SpanSummary {
+      from: span.from,
+      to: span.to,
+      net_kg: span.net_kg,
+      logged_kg: whole_kg(span.logged_kg),
+    }),
+  }
+}
+
+// A vanishing flow can make a factor infinite, which JSON has no number for. Adding 0 turns -0
+// into 0.
+fn shown_factor(machine: Machine) -> F64? {
+  factor = ((try machine.factor) * 1000.0).round() / 1000.0 + 0.0
+  if factor.is_finite() { factor } else { none }
 }
 
 fn harvested_area(batch: Batch, readings: [Reading]) -> Int? {

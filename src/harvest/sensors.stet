@@ -1,0 +1,91 @@
+// Works out how far each machine's sensor is off, from the loads that it cut alone.
+import ./cleaning { Reading }
+import ./scale { Ticket }
+
+// A span, with what the scale and the sensor each made of it. `number` is its first ticket's.
+pub data WeighedSpan { from: Moment, to: Moment, number: Text, net_kg: Int, logged_kg: F64 = 0.0 }
+
+// `runs` are the positions of its logs. Its spans are in time order.
+pub data Machine {
+  name: Text,
+  runs: List<Int> = [],
+  spans: List<WeighedSpan> = [],
+  logged_kg: F64 = 0.0,
+  factor: F64? = none,
+}
+
+// `names` has each run's machine. No two of the tickets' spans may clash. Machines come in the
+// order of their first runs, and then of their first tickets.
+pub fn calibrate(names: [Text], tickets: Map<Text, Ticket>, readings: [Reading]) -> List<Machine> {
+  var machines = machines_in(names, tickets), owners = List.filled(names.size, 0)
+  for at, machine in machines {
+    for run in machine.runs { owners[run] = at }
+  }
+
+  for reading in readings {
+    if reading.step.grain_kg() is some(kg) {
+      machines[owners[reading.run]].log(Moment.from_seconds(reading.step.second), kg)
+    }
+  }
+
+  shared = shared_factor(machines, tickets.values().sum(ticket => ticket.net_kg))
+  for edit machine in machines {
+    machine.factor = if machine.spans.is_empty() { shared } else { machine.own_factor() }
+  }
+
+  machines
+}
+
+fn machines_in(names: [Text], tickets: Map<Text, Ticket>) -> List<Machine> {
+  var by_name = Map<Text, Machine>()
+  for run, name in names {
+    by_name.get_or_insert(name.trim().lower_ascii(), Machine { name }).runs.push(run)
+  }
+
+  for number, ticket in tickets {
+    span = ticket.span else continue
+    edit machine =
+      by_name.get_or_insert(span.machine.trim().lower_ascii(), Machine { name: span.machine })
+    machine.weigh(WeighedSpan { from: span.from, to: span.to, number, net_kg: ticket.net_kg })
+  }
+
+  by_name.values()
+}
+
+// Spans don't clash, so two that begin together are the same span.
+fn Machine.weigh(edit self, take load: WeighedSpan) {
+  at = @spans.partition_point(span => span.from < load.from)
+  if at < @spans.size and @spans[at].from == load.from {
+    @spans[at].net_kg += load.net_kg
+  } else {
+    @spans.insert(at, load)
+  }
+}
+
+fn Machine.log(edit self, time: Moment, kg: F64) {
+  @logged_kg += kg
+  at = @spans.partition_point(span => span.to <= time)
+  if at < @spans.size and @spans[at].from <= time { @spans[at].logged_kg += kg }
+}
+
+fn WeighedSpan.is_empty(self) -> Bool { @logged_kg == 0.0 }
+
+// For a machine with spans. It goes by net weights, since a sensor weighs the grain wet.
+fn Machine.own_factor(self) -> F64? {
+  if @spans.any(span => span.is_empty()) { return none }
+  F64(@spans.sum(span => span.net_kg)) / @spans.sum(span => span.logged_kg)
+}
+
+// The machines without spans share the weight that the others don't account for.
+fn shared_factor(machines: [Machine], net_kg: Int) -> F64? {
+  var left_kg = F64(net_kg), logged_kg = 0.0
+  for machine in machines {
+    if machine.spans.is_empty() {
+      logged_kg += machine.logged_kg
+    } else {
+      left_kg -= machine.logged_kg * try machine.own_factor()
+    }
+  }
+
+  if logged_kg > 0.0 { left_kg / logged_kg } else { none }
+}
