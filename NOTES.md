@@ -84,7 +84,8 @@ None.
   the grid is scaled to all the tickets. A batch with no span isn't corrected or refused, whatever its factor.
 - A batch with a span can't be accepted while a span has no logged grain (409 `empty_span`, with its first
   ticket's number), or else while a factor is under 0.5 or over 2 (409 `bad_factor`, with the first such
-  machine). Those come before `no_grain` and `too_large`.
+  machine). Those come before `no_grain` and `too_large`. The bounds apply to the unrounded factor, give or
+  take 1e-10 for the error of adding floats. A factor too large for a float is bad, and previews as null.
 - A batch can't be accepted without a ticket, or without grain in a used reading. Once accepted, it
   can't be removed until it's reopened.
 - An operator isn't shown a batch's `revision`, since it would count the tickets. They do see whether

@@ -187,6 +187,23 @@ pub fn Inputs.machines(self, readings: [Reading]) -> List<Machine> {
   sensors.calibrate(@logs.map((_, entry) => entry.machine), @tickets, readings)
 }
 
+fn Inputs.corrections(self, readings: [Reading]) -> Map<Int, F64> {
+  sensors.corrections(@machines(readings)) catch e {
+    fail match e {
+      :empty_span(number) => error.with_sentence(
+        error.conflict("A span has no logged grain.", code: "empty_span"),
+        `The span on ticket "{number}" has no logged grain. Check its machine and its times.`,
+        [("number", number)],
+      )
+      :bad_factor(machine) => error.with_sentence(
+        error.conflict("A machine's factor is under 0.5 or over 2.", code: "bad_factor"),
+        `The factor for "{machine}" is under 0.5 or over 2. A time may be wrong, or tickets missing.`,
+        [("machine", machine)],
+      )
+    }
+  }
+}
+
 fn Inputs.grid_from(self, readings: [Reading]) -> Grid {
   claim if succeeds {
     result.cells.sum(cell => cell.kg)
@@ -203,7 +220,8 @@ fn Inputs.grid_from(self, readings: [Reading]) -> Grid {
   }
 
   total_kg = @standard_kg()
-  grid.survey(readings, @settings.cell_size_m).scaled_to(total_kg) catch e {
+  factors = @corrections(readings)
+  grid.survey(readings, @settings.cell_size_m, factors).scaled_to(total_kg) catch e {
     fail match e {
       :no_grain => error.conflict("No reading that's used has any grain.", code: "no_grain")
       :too_large =>

@@ -8,6 +8,7 @@ import server/scenarios { Reply, TestClient, anonymous, as_user, kill, power_los
 import ./harvest/cleaning
 import ./harvest/drive { Combine, Row, lane, one_pass, straight_on }
 import ./harvest/log_file
+import ./harvest/plane { Point }
 
 fn with_server(scenario: fn()) { scenarios.run(main, scenario) }
 
@@ -691,9 +692,15 @@ test "a bend is harvested if it's in the crop" with scenarios {
 }
 
 // Uploads 100 m at 2 m/s with a header of 10 m, from that minute past 10:00 on 2026-08-01.
+// Positions have seven decimals, as a logger's do.
 fn Crew.cut_lane(self, batch: Str, machine: Str, east: F64, flow: log_file.Flow, minute: Int = 0) {
-  rows = straight_on([(east, 0.0, flow)], 50, 2.0, flow)
-  log = drive.csv_of_rows(rows, 1_785_578_400 + 60 * minute)
+  var log = "time,latitude,longitude,flow_kg_s\n"
+  for second in 0..=50 {
+    (latitude, longitude) = drive.field().degrees_of(Point { east, north: 2.0 * F64(second) })
+    time = "2026-08-01T10:{minute.zero_pad(2)}:{second.zero_pad(2)}Z"
+    log.add("{time},{latitude.to_fixed(7)},{longitude.to_fixed(7)},{flow}\n")
+  }
+
   expect @operator.post("{batch}/logs?machine={machine}&width_m=10&delay_s=0", log, :text).status()
     == 201
 }
@@ -738,8 +745,14 @@ test "a load that one machine cut alone puts its sensor right" with scenarios {
     crew = start_farm("ann")
     batch = crew.two_lanes([], [400, 1640])
     expect crew.factors(batch) == "red 0.909, green 0.909"
+    expect crew.try_grid(batch, "kg")[8..10] == [93, 111]
+    expect (crew.area_m2(batch), crew.manager.get("{batch}/preview").int_at("kept")) == (2000, 90)
+    readings = crew.manager.get("{batch}/readings").json_at("items")
 
     crew.enter(batch, "A1", the_check())
+    expect crew.try_grid(batch, "kg") == List.filled(20, 102)
+    expect (crew.area_m2(batch), crew.manager.get("{batch}/preview").int_at("kept")) == (2000, 90)
+    expect crew.manager.get("{batch}/readings").json_at("items") == readings
     preview = crew.manager.get("{batch}/preview")
     expect preview.json_at("machines.0")
       == `{"machine":"red","logged_kg":1020,"factor":1,"spans":[]}`
@@ -755,6 +768,7 @@ test "a factor goes by the wet weight, however the machine's name is typed" with
     crew = start_farm("ann")
     batch = crew.two_lanes([Load { ..the_check(), machine: " GREEN", moisture: 22.6 }], [1640])
     expect crew.factors(batch) == "red 1, green 0.833"
+    expect crew.try_grid(batch, "kg") == List.filled(20, 100)
   })
 }
 
@@ -768,6 +782,7 @@ test "tickets with the same two instants share a span" with scenarios {
     expect crew.manager.put("{batch}/tickets/A2", in_another_zone).status() == 200
     _ = weigh(crew.manager, batch, "A3", 1020, 14)
     expect crew.span_weights(batch, 1) == [(1020, 1224)]
+    expect crew.try_grid(batch, "kg") == List.filled(20, 102)
   })
 }
 
@@ -777,11 +792,14 @@ test "every machine may have a span, and one may have several" with scenarios {
     reds = Load { net_kg: 200, machine: "red", from: "10:00:10", to: "10:00:20" }
     both = crew.two_lanes([the_check(), reds], [2400])
     expect crew.factors(both) == "red 1, green 0.833"
+    expect crew.try_grid(both, "kg") == List.filled(20, 150)
 
     greens = Load { net_kg: 320, machine: "green", from: "10:00:30", to: "10:00:40" }
     twice = crew.two_lanes([the_check(), greens], [1524])
     expect crew.factors(twice) == "red 1, green 1"
     expect crew.span_weights(twice, 1) == [(400, 480), (320, 240)]
+    expect crew.try_grid(twice, "kg")[8..10] == [102, 122]
+    expect crew.try_grid(twice, "kg") == crew.try_grid(crew.two_lanes([], [2244]), "kg")
   })
 }
 
@@ -794,10 +812,12 @@ test "a span runs across a machine's logs, and the rest share a factor" with sce
     expect crew.factors(across) == "red 1, green 0.833"
     expect crew.manager.get("{across}/preview").int_at("machines.0.logged_kg") == 2040
     expect crew.span_weights(across, 0) == [(400, 400)]
+    expect crew.try_grid(across, "kg") == List.filled(30, 102)
 
     three = crew.two_lanes([Load { ..the_check(), machine: "red" }], [2660])
     crew.cut_lane(three, "blue", 25.0, 24.0)
     expect crew.factors(three) == "red 1, green 0.833, blue 0.833"
+    expect crew.try_grid(three, "kg") == List.filled(30, 102)
   })
 }
 
@@ -816,6 +836,83 @@ test "a span never stops a log from being uploaded, corrected or removed" with s
     expect crew.span_weights(batch, 0) == [(400, 360)]
     expect crew.operator.delete(log).status() == 204
     expect crew.factors(batch) == "GREEN null"
+  })
+}
+
+// Returns the code with which the batch is refused. The message has to quote `named`.
+fn Crew.refusal_naming(self, batch: Str, named: Str) -> Text {
+  refused = @manager.post("{batch}/accept", approval(@manager, batch))
+  expect refused.status() == 409 and refused.text_at("message").contains("\"{named}\"")
+  expect @manager.get(batch).json_at("is_accepted") == "false"
+  refused.text_at("error")
+}
+
+test "a batch isn't accepted while a span has no logged grain" with scenarios {
+  with_server(() => {
+    crew = start_farm("ann")
+    batch = crew.two_lanes([Load { ..the_check(), machine: "gren" }], [1640])
+    expect crew.factors(batch) == "red null, green null, gren null"
+    expect crew.refusal_naming(batch, "A1") == "empty_span"
+
+    // That comes before an earlier machine's bad factor.
+    crew.enter(batch, "A3", Load { ..the_check(), machine: "red", net_kg: 4000 })
+    expect crew.factors(batch) == "red 10, green null, gren null"
+    expect crew.refusal_naming(batch, "A1") == "empty_span"
+
+    // One empty span is enough, though the machine's other has grain.
+    crew.enter(batch, "A1", Load { net_kg: 400, machine: "red", from: "11:00:00", to: "12:00:00" })
+    expect crew.factors(batch) == "red null, green null"
+    expect crew.refusal_naming(batch, "A1") == "empty_span"
+  })
+}
+
+test "a batch with a span needs factors from 0.5 to 2" with scenarios {
+  with_server(() => {
+    crew = start_farm("ann")
+    alone = crew.two_lanes([the_check()], [])
+    expect crew.factors(alone) == "red -0.608, green 0.833"
+    expect crew.refusal_naming(alone, "red") == "bad_factor"
+
+    batch = crew.two_lanes([Load { ..the_check(), net_kg: 239 }], [1640])
+    expect crew.refusal_naming(batch, "green") == "bad_factor"
+    crew.enter(batch, "A1", Load { ..the_check(), net_kg: 240 })
+    expect crew.factors(batch) == "red 1.243, green 0.5"
+    cells = crew.try_grid(batch, "kg")
+    expect cells.sum() == 1880 and cells[8..10] == [127, 61]
+
+    // Red's is 2.0004, and it's named before Green's.
+    crew.enter(batch, "A1", Load { ..the_check(), net_kg: 232 })
+    _ = weigh(crew.manager, batch, "A2", 2400, 14)
+    expect crew.factors(batch) == "red 2, green 0.483"
+    expect crew.refusal_naming(batch, "red") == "bad_factor"
+  })
+}
+
+test "a batch with no span is accepted whatever its factor" with scenarios {
+  with_server(() => {
+    crew = start_farm("ann")
+    batch = crew.two_lanes([], [22_440])
+    expect crew.factors(batch) == "red 10, green 10"
+    expect crew.try_grid(batch, "kg")[8..10] == [1020, 1224]
+  })
+}
+
+test "a machine that logged no grain needs no factor, but a vanishing flow gets a bad one"
+    with scenarios {
+  with_server(() => {
+    crew = start_farm("ann")
+    for flow in [0.0, 1.0e-320] {
+      batch = crew.open_batch()
+      crew.cut_lane(batch, "red", 5.0, flow)
+      crew.cut_lane(batch, "green", 15.0, 24.0)
+      crew.enter(batch, "A1", the_check())
+      expect crew.factors(batch) == "red null, green 0.833"
+      if flow == 0.0 {
+        expect crew.try_grid(batch, "kg") == List.filled(10, 40)
+      } else {
+        expect crew.refusal_naming(batch, "red") == "bad_factor"
+      }
+    }
   })
 }
 

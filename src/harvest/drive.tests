@@ -150,10 +150,10 @@ pub fn straight_on(rows: [Row], count: Int, step_m: F64, flow: Flow) -> List<Row
 pub fn lane() -> List<Row> { straight_on([(4.0, 0.0, 16.0)], 50, 2.0, 16.0) }
 
 // The rows are a second apart.
-pub fn csv_of_rows(rows: [Row], first_second: Int = 1_785_000_000) -> Text {
+pub fn csv_of_rows(rows: [Row]) -> Text {
   csv_of(List.filled_by(rows.size, at => {
     (east, north, flow_kg_s) = rows[at]
     (latitude, longitude) = field().degrees_of(Point { east, north })
-    Sample { time: Moment.from_seconds(first_second + at), latitude, longitude, flow_kg_s }
+    Sample { time: Moment.from_seconds(1_785_000_000 + at), latitude, longitude, flow_kg_s }
   }))
 }

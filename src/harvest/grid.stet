@@ -99,8 +99,9 @@ proof fn counts_once(seen: [Patch], patch: Patch) {
     == SpecSet.of(seen).size() + if seen.has(patch) { 0 } else { 1 }
 }
 
-// Only the readings that are used say how much grew on the harvested ground.
-pub fn survey(readings: [Reading], cell_size: CellSize) -> Survey {
+// Only the readings that are used say how much grew on the harvested ground. `factors` has what
+// to multiply a run's grain by, for the runs whose sensors are corrected.
+pub fn survey(readings: [Reading], cell_size: CellSize, factors: Map<Int, F64> = Map()) -> Survey {
   spec harvested = readings.flat_map(harvested_by)
   claim if succeeds {
     every patch: Patch { result.ground.is_cut(patch) == harvested.has(patch) }
@@ -113,7 +114,8 @@ pub fn survey(readings: [Reading], cell_size: CellSize) -> Survey {
   cleaning.replay(readings, (at, swath) => {
     reading = readings[at]
     if not reading.is_used() { return }
-    kg = reading.step.grain_kg() else return
+    var kg = reading.step.grain_kg() else return
+    if factors.get(reading.run) is some(factor) { kg *= factor }
     whole.add(Tally { kg, m2: reading.area_m2() })
     patches = swath.source_of_grain()
     part = Tally { kg: kg / F64(patches.size), m2: reading.area_m2() / F64(patches.size) }

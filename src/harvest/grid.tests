@@ -78,6 +78,23 @@ test "a pass across another adds only the ground that was standing" {
   expect grid_of([one_pass(4.0, 0, 1.0).run(), across.run()], 10, 1000).area_m2() == 1600 - 64
 }
 
+test "a factor gives the grid of a sensor that read that much more, estimates included" (
+  first: List<drive.Move>,
+  second: List<drive.Move>,
+  size: CellSize,
+) {
+  runs = [drive.wander(first).run(), one_pass(-3000.0, 0, 1.0).run(), drive.wander(second).run()]
+  readings = cleaning.clean(runs, drive.field(), Filters {})
+  factors = Map.of_pairs([(0, 0.6), (2, 1.7)])
+  var scaled = copy readings
+  for edit reading in scaled {
+    reading.step.flow_kg_s = reading.step.flow_kg_s.map(flow => flow * [0.6, 1.0, 1.7][reading.run])
+  }
+
+  expected = survey(scaled, size).scaled_to(100_000)
+  expect survey(readings, size, factors).scaled_to(100_000) == expected
+}
+
 test "a restored reading's grain counts" {
   var combine = one_pass(4.0, 0, 1.0)
   combine.cut_kg[23] = 96.0  // This doubles its cell.

@@ -89,3 +89,40 @@ fn shared_factor(machines: [Machine], net_kg: Int) -> F64? {
 
   if logged_kg > 0.0 { left_kg / logged_kg } else { none }
 }
+
+// Each holds what the manager needs to find the fault: a ticket's number, or a machine's name.
+pub type Refusal = empty_span(Text) | bad_factor(Text)
+
+// Flows such as 24.1 don't add up exactly in floats, which mustn't tip a factor of just 0.5 or 2
+// out.
+const float_error = 1.0e-10
+
+fn is_plausible(factor: F64) -> Bool { 0.5 - float_error <= factor <= 2.0 + float_error }
+
+// Returns what to multiply each run's grain by. A run that isn't listed stays as it was logged,
+// since no machine has a span, or its own logged no grain.
+pub fn corrections(machines: [Machine]) -> Map<Int, F64> {
+  spec has_span = machines.any(machine => not machine.spans.is_empty())
+  spec has_empty_span = machines.any(machine => machine.spans.any(span => span.logged_kg == 0.0))
+  spec has_bad_factor = machines.any(
+    machine => machine.factor is some(factor) and not (0.5 - 1.0e-10 <= factor <= 2.0 + 1.0e-10)
+  )
+  claim fails == (has_empty_span or (has_span and has_bad_factor))
+  claim if not has_span { succeeds and result.is_empty() }
+
+  var factors = Map<Int, F64>()
+  if machines.all(machine => machine.spans.is_empty()) { return factors }
+  for machine in machines {
+    if machine.spans.first_where(span => span.is_empty()) is some(empty) {
+      fail Refusal.empty_span(empty.number)
+    }
+  }
+
+  for machine in machines {
+    factor = machine.factor else continue
+    if not is_plausible(factor) { fail Refusal.bad_factor(machine.name) }
+    for run in machine.runs { factors[run] = factor }
+  }
+
+  factors
+}

@@ -129,3 +129,20 @@ test "a span holds the whole seconds from its start, and not its end" {
   tickets["A1"] = Ticket { net_kg: 16, moisture_percent: 14, span }
   expect calibrate(["red"], tickets, readings)[0].spans[0].logged_kg == 16.0 * F64(seconds)
 }
+
+test "a factor of just 0.5 or 2 is allowed, whatever the flows' decimals" {
+  tenths = each(241, 243, 247)
+  (net_kg, is_allowed) =
+    each((tenths - 1, false), (tenths, true), (4 * tenths, true), (4 * tenths + 1, false))
+  var combine = one_pass(4.0, 0, 1.0)
+  combine.cut_kg = List.filled(51, F64(tenths) / 10.0)
+  span = Span { machine: "red", from: at_half_second(20), to: at_half_second(60) }
+  var tickets = Map<Text, Ticket>()
+  tickets["A1"] = Ticket { net_kg, moisture_percent: 14, span }
+  machines = calibrate(["red"], tickets, cleaning.clean([combine.run()], drive.field(), Filters {}))
+  if is_allowed {
+    expect corrections(machines).size == 1
+  } else {
+    expect corrections(machines) fails Refusal.bad_factor("red")
+  }
+}

@@ -13,11 +13,15 @@ import /src/harvest/scale { Percent }
 import /src/state { database }
 import ./batches
 import ./paging { Span }
+import ./refusals
 import ./review { rounded }
 
 pub fn add_routes(edit router: http.Router<Text>) {
   router.with(review.heavy, group => {
-    group.write("POST /farms/:farm/batches/:batch/accept", accept)
+    group.with_errors(refusals.with_values_filled_in, quoting => {
+      quoting.write("POST /farms/:farm/batches/:batch/accept", accept)
+    })
+
     group.write("POST /farms/:farm/batches/:batch/reopen", reopen)
     group.read("GET /farms/:farm/batches/:batch/grid", show_grid)
   })

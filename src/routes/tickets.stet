@@ -8,23 +8,15 @@ import /src/farm { Name }
 import /src/harvest/scale { Moisture, NetKilograms, Span, Ticket }
 import /src/state { database, State }
 import ./batches
+import ./refusals
 
 pub fn add_routes(edit router: http.Router<Text>) {
-  router.with_errors(with_values_filled_in, group => {
+  router.with_errors(refusals.with_values_filled_in, group => {
     group.write("PUT /farms/:farm/batches/:batch/tickets/:number", put)
   })
 
   router.write("DELETE /farms/:farm/batches/:batch/tickets/:number", remove)
   router.read("GET /farms/:farm/batches/:batch/tickets", list)
-}
-
-// An error's own message may be logged, so a ticket's number comes as a value of its sentence.
-fn with_values_filled_in(_request: Request, failure: error.Error) -> Response {
-  (sentence, values) = failure.sentence() else fail failure
-  var message = sentence
-  for (name, value) in values { message = message.replace("\{{name}}", value) }
-  body = json.object().put("error", failure.client_code()).put("message", message)
-  http.json(failure.status, body.finish())
 }
 
 data Weighed is Json {
