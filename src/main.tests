@@ -1061,6 +1061,7 @@ fn Crew.seen_by_operator(self, batch: Str) -> List<Text> {
   replies.extend([@operator.get("/farms"), @operator.get(batch)])
   for number in ["ann-1", "A2"] {
     replies.push(weigh(@operator, batch, number, 900, 18))
+    replies.push(weigh_alone(@operator, batch, number, Load { ..@reds_load(), from: "17:10:00" }))
     replies.push(@operator.delete("{batch}/tickets/{number}"))
   }
 
@@ -1089,6 +1090,21 @@ test "an operator can't tell that a ticket was entered, corrected or removed" wi
     // A manager still sees the revision, which has counted all of those changes.
     expect manager.get(batch).int_at("revision") == 18
     expect manager.get("{crew.farm}/batches").int_at("items.0.revision") == 18
+  })
+}
+
+test "an operator can't tell what the spans are, or whether they're sound" with scenarios {
+  with_server(() => {
+    crew = start_farm("ann")
+    batch = crew.harvest()
+    before = crew.seen_by_operator(batch)
+
+    // Red's factor is sound and then bad. Blue's span is empty until the operator uploads its log.
+    reds = crew.reds_load()
+    for load in [reds, Load { ..reds, net_kg: 9000 }, Load { ..reds, machine: "BLUE" }] {
+      crew.enter(batch, "A2", load)
+      expect crew.seen_by_operator(batch) == before
+    }
   })
 }
 
