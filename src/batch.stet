@@ -150,6 +150,9 @@ pub fn Inputs.put_ticket(edit self, number: Str, ticket: Ticket) {
   }
 
   claim if succeeds { @tickets.get(number) == some(ticket) } else { identical(self, old self) }
+  claim every other: Text {
+    if other != number { @tickets.get(other) == (old @tickets).get(other) }
+  }
 
   if not @tickets.has(number) {
     if @tickets.keys().first_where(other => is_same_name(other, number)) is some(twin) {
@@ -164,6 +167,14 @@ pub fn Inputs.put_ticket(edit self, number: Str, ticket: Ticket) {
     }
   }
 
+  @check_span(number, ticket)
+  @tickets[number] = ticket
+}
+
+// A ticket never clashes with the one that it replaces.
+fn Inputs.check_span(self, number: Str, ticket: Ticket) {
+  claim fails == @tickets.any((other, its) => other != number and spans_clash(its, ticket))
+
   for other, its in @tickets {
     if other != number and spans_clash(its, ticket) {
       refusal = error.conflict("That span overlaps another ticket's.", code: "span_overlaps")
@@ -172,8 +183,6 @@ pub fn Inputs.put_ticket(edit self, number: Str, ticket: Ticket) {
       ])
     }
   }
-
-  @tickets[number] = ticket
 }
 
 pub fn Inputs.net_kg(self) -> Int { @tickets.values().sum(ticket => ticket.net_kg) }
