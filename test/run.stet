@@ -1,5 +1,5 @@
 // Takes the largest batch through the built server, with real sockets and files, and kills the
-// server before reading the grid back.
+// server before reading the grid back. Then accepts it again with 2,000 spans.
 import exec
 import json { Json }
 import settings
@@ -9,7 +9,10 @@ import web
 data Login is Json { name: Text, password: Text }
 data Joined is Json { token: Text }
 data Created is Json { id: Text }
-data Preview is Json { revision: Int, readings: Int, passes: Int }
+data Span is Json { net_kg: Int, logged_kg: Int }
+data Machine is Json { factor: F64, spans: List<Span> }
+data Preview is Json { revision: Int, readings: Int, passes: Int, machines: List<Machine> }
+data Load is Json { net_kg: Int, moisture_percent: Int, machine: Text, from: Moment, to: Moment }
 data Cell is Json { row: Int, column: Int, kg: Int, area_m2: Int }
 data GridPage is Json { cells: List<Cell>, next: Int? }
 
@@ -51,6 +54,47 @@ fn start() -> exec.Child {
   server
 }
 
+// Returns the preview that was accepted.
+fn accept(api: web.Client, farm: Str, batch: Str) -> Preview {
+  preview = api.get_json<Preview>("/farms/{farm}/batches/{batch}/preview")
+  if (preview.readings, preview.passes) != (500_000, 500) { panic("the preview is wrong") }
+  _ = api.post_json<Created>(
+    "/farms/{farm}/batches/{batch}/accept",
+    json.object().put("revision", preview.revision).finish(),
+  )
+  preview
+}
+
+fn check_grid(api: web.Client, farm: Str, batch: Str, total_kg: Int) {
+  var cells = List<Cell>(), next: Int? = 0
+  while next is some(from) {
+    page = api.get_json<GridPage>("/farms/{farm}/batches/{batch}/grid?limit=50000&from={from}")
+    cells.extend(page.cells)
+    next = page.next
+  }
+
+  if cells.sum(cell => cell.kg) != total_kg { panic("the cells don't add up to the scale weight") }
+  if cells.sum(cell => cell.area_m2) != 496 * 8 * 1998 { panic("the area isn't that of 496 lanes") }
+  if Set.of(cells.map(cell => (cell.row, cell.column))).size != cells.size {
+    panic("a cell is listed twice")
+  }
+}
+
+// Each span is 245 s, in which a machine logs 3,185 kg. The machines' factors go from 0.8 to 1.2.
+// The ticket that's already there is replaced.
+fn weigh_spans(api: web.Client, farm: Str, batch: Str) {
+  for number in 0..2000 {
+    (machine, turn) = (number % machines, number / machines)
+    from = Moment.from_seconds(1_785_000_000 + 250 * turn)
+    net_kg = (3185 * (8 + machine) + 5 * (turn % 2)) / 10
+    load = Load { net_kg, moisture_percent: 14, machine: "{machine}", from, to: from + 245s }
+    _ = api.request("/farms/{farm}/batches/{batch}/tickets/{number}", web.Request {
+      method: "PUT",
+      body: :json(json.encode(load)),
+    })
+  }
+}
+
 fn main() {
   url = settings.url("URL") else panic("URL isn't set")
   var api = web.Client { site: web.site(url), timeout: 120s }, server = start()
@@ -68,27 +112,23 @@ fn main() {
 
   ticket = web.Request { method: "PUT", body: :json(`{"net_kg":1000000,"moisture_percent":20}`) }
   _ = api.request("/farms/{farm}/batches/{batch}/tickets/1", ticket)
-  preview = api.get_json<Preview>("/farms/{farm}/batches/{batch}/preview")
-  if (preview.readings, preview.passes) != (500_000, 500) { panic("the preview is wrong") }
-  _ = api.post_json<Created>(
-    "/farms/{farm}/batches/{batch}/accept",
-    json.object().put("revision", preview.revision).finish(),
-  )
+  _ = accept(api, farm, batch)
 
   _ = exec.stop(server, :kill, 0s)
   server = start()
-  var cells = List<Cell>(), next: Int? = 0
-  while next is some(from) {
-    page = api.get_json<GridPage>("/farms/{farm}/batches/{batch}/grid?limit=50000&from={from}")
-    cells.extend(page.cells)
-    next = page.next
+  check_grid(api, farm, batch, 930_233)
+
+  _ = api.post_json<Created>("/farms/{farm}/batches/{batch}/reopen", "\{}")
+  weigh_spans(api, farm, batch)
+  for at, machine in accept(api, farm, batch).machines {
+    if machine.spans.size != 400 or machine.factor != F64(8 + at) / 10.0 {
+      panic("a factor is wrong")
+    }
+
+    if machine.spans.any(span => span.logged_kg != 3185) { panic("a span's grain is wrong") }
   }
 
-  if cells.sum(cell => cell.kg) != 930_233 { panic("the cells don't add up to the scale weight") }
-  if cells.sum(cell => cell.area_m2) != 496 * 8 * 1998 { panic("the area isn't that of 496 lanes") }
-  if Set.of(cells.map(cell => (cell.row, cell.column))).size != cells.size {
-    panic("a cell is listed twice")
-  }
+  check_grid(api, farm, batch, 2000 * 3185)
 
   // On Windows, :term is a kill.
   stopped = exec.stop(server, :term, 10s)
