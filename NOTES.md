@@ -1,7 +1,9 @@
 # Notes
 
 ## Open questions about the spec
-None.
+- Should an operator see a log's `net_kg`? The ticket puts it in the list of logs, which operators read too.
+  But the shares add up to the tickets' weight and show the factors, which rule 5 keeps from them. So it's
+  left out of an operator's list, even while it would be null. They do get `logged_kg`.
 
 ## Rules that must always hold
 1. The cells of a grid add up to exactly what my trucks weighed, at the standard moisture, in whole
@@ -15,6 +17,8 @@ None.
 7. No logged grain is weighed in two different spans.
 8. Spans only move grain between cells. They never change the total, the harvested area or any reading's
    reason.
+9. When the logs have shares, they add up to exactly the tickets' net weight, and none is negative.
+10. Filters and restored readings never change a log's share.
 
 ## Other rules
 - A field has one batch for each season. ASCII capitals, and spaces around its name, make no difference.
@@ -86,6 +90,13 @@ None.
   ticket's number), or else while a factor is under 0.5 or over 2 (409 `bad_factor`, with the first such
   machine). Those come before `no_grain` and `too_large`. The bounds apply to the unrounded factor, give or
   take 1e-10 for the error of adding floats. A factor too large for a float is bad, and previews as null.
+- In the list of logs, a log's `logged_kg` counts all its readings, discarded or not, and is rounded as the
+  preview's is. Its `net_kg` is its share of the tickets' net weight, by its logged grain, times its machine's
+  factor if the batch has a span. Both are worked out afresh, even for an accepted batch.
+- The shares are worked out exactly, from each flow's decimal digits, of which up to 15 are sure to be kept.
+  Each is rounded down, and the kilograms left over go to the logs that lost the most, and in a tie to the
+  earlier upload. All are null while the batch has no ticket or no logged grain, or would get `empty_span` or
+  `bad_factor`.
 - A batch can't be accepted without a ticket, or without grain in a used reading. Once accepted, it
   can't be removed until it's reopened.
 - An operator isn't shown a batch's `revision`, since it would count the tickets. They do see whether
