@@ -916,6 +916,48 @@ test "a machine that logged no grain needs no factor, but a vanishing flow gets 
   })
 }
 
+// That figure of each of the batch's logs, as in "1020, 1224".
+fn of_logs(client: TestClient, batch: Str, name: Str) -> Text {
+  logs = client.get("{batch}/logs")
+  expect logs.status() == 200
+  List.filled_by(logs.int_at("items.size"), at => logs.json_at("items.{at}.{name}")).join(", ")
+}
+
+test "each log lists the grain that it logged, counted and rounded as the preview's is"
+    with scenarios {
+  with_server(() => {
+    crew = start_farm("ann")
+    batch = crew.two_lanes([], [])
+    for person in [crew.manager, crew.operator] {
+      expect of_logs(person, batch, "logged_kg") == "1020, 1224"
+    }
+
+    // One has 25.5 kg. In the other, a reading spans three seconds, and two have no flow.
+    (half, gap) = (crew.open_batch(), crew.open_batch())
+    crew.cut_lane(half, "red", 5.0, 0.5)
+    _ = crew.upload_at(gap, ["00", "01", "04", "05"])
+    for (alone, kg) in [(half, 26), (gap, 32)] {
+      expect of_logs(crew.manager, alone, "logged_kg") == "{kg}"
+      expect crew.manager.get("{alone}/preview").int_at("logged_kg") == kg
+    }
+  })
+}
+
+test "only the list of logs has their weights" with scenarios {
+  with_server(() => {
+    crew = start_farm("ann")
+    (batch, manager) = (crew.open_batch(), crew.manager)
+    uploaded = upload(manager, batch, "red", one_pass(4.0, 0, 1.0))
+    _ = weigh(manager, batch, "A1", 900, 14)
+    log = first_log(manager, batch)
+    expect not uploaded.body.contains("_kg")
+    expect manager.get("{batch}/logs").json_at("items.0")
+      == uploaded.body.replace("}", `,"logged_kg":800}`)
+    expect manager.patch(log, `{"delay_s":10}`).body == uploaded.body
+    expect manager.post("{log}/restore", `{"readings":[]}`).body == uploaded.body
+  })
+}
+
 test "a batch needs tickets and grain, and has to be as it was previewed" with scenarios {
   with_server(() => {
     crew = start_farm("ann")

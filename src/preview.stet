@@ -112,6 +112,16 @@ fn grain_kg(readings: [Reading], is_wanted: fn(Reading) -> Bool) -> Int {
   whole_kg(total)
 }
 
+// The preview's `logged_kg`, for each of the runs by itself.
+pub fn logged_kg_by_run(runs: Size, readings: [Reading]) -> List<Int> {
+  var totals = List.filled(runs, 0.0)
+  for reading in readings {
+    if reading.step.grain_kg() is some(kg) { totals[reading.run] += kg }
+  }
+
+  totals.map(whole_kg)
+}
+
 fn whole_kg(kg: F64) -> Int { kg.round().to_int() else panic("flows are bounded") }
 
 fn summary_of(machine: Machine) -> MachineSummary {

@@ -127,6 +127,25 @@ pub fn clean(runs: [Run], field: Plane, filters: Filters) -> List<Reading> {
   readings
 }
 
+// The same readings before anything has judged or restored them. That's enough to count their
+// grain, and takes much less work.
+pub fn unjudged(runs: [Run], field: Plane) -> List<Reading> {
+  var readings = List<Reading>()
+  for at, run in runs {
+    for index, step in track.follow(run.samples, field, run.delay) {
+      readings.push(Reading {
+        run: at,
+        number: index + 1,
+        step,
+        width: run.width,
+        is_restored: false,
+      })
+    }
+  }
+
+  readings
+}
+
 // Returns the reason, if there is one, why the header can't have been in the crop.
 fn out_of_work(step: Step, filters: Filters) -> Reason? {
   if step.to.at.length() > plane.reach_m { return :off_field }

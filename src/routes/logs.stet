@@ -1,5 +1,6 @@
 // The combine logs in a batch.
 import error
+import format
 import json { Json }
 import url
 import server/http { Created, Reply, Request, Response, SignedIn }
@@ -9,18 +10,22 @@ import server/verbs { Verbs }
 import /src/access
 import /src/batch { LogEntry }
 import /src/farm { Name }
+import /src/harvest/cleaning
 import /src/harvest/ground { WidthM }
 import /src/harvest/log_file
 import /src/harvest/track { DelaySeconds }
+import /src/preview
 import /src/state { database, State }
 import ./batches
+import ./review
 
 pub fn add_routes(edit router: http.Router<Text>) {
   router.with(http.Options { max_body: 20 << 20, cpu: 5s }, group => {
     group.write("POST /farms/:farm/batches/:batch/logs", upload)
   })
 
-  router.read("GET /farms/:farm/batches/:batch/logs", list)
+  router.with(review.heavy, group => { group.read("GET /farms/:farm/batches/:batch/logs", list) })
+
   router.write("PATCH /farms/:farm/batches/:batch/logs/:log", correct)
   router.write("DELETE /farms/:farm/batches/:batch/logs/:log", remove)
 
@@ -107,15 +112,26 @@ fn upload(
   })
 }
 
-pub data Logs is Json { items: List<LogReply> }
+pub data ListedLog is Json { log: format.Flat<LogReply>, logged_kg: Int }
+pub data Logs is Json { items: List<ListedLog> }
 
 fn list(caller: SignedIn<Text>, request: Request, farm: Str, batch: Str) -> Logs {
   database.read(request, state => shown_to(state, caller, farm, batch))
 }
 
 pub fn shown_to(state: State, caller: SignedIn<Text>, farm: Str, batch: Str) -> Logs {
-  found = batches.find(state, access.viewer_for(state, caller, farm, :work), batch)
-  Logs { items: found.inputs.logs.map((id, entry) => reply(id, entry)) }
+  viewer = access.viewer_for(state, caller, farm, :work)
+  found = batches.find(state, viewer, batch)
+  runs = review.runs_of(state, viewer, batch, found.inputs.logs)
+  readings = cleaning.unjudged(runs, review.plane_of(state, viewer, found))
+  logged = preview.logged_kg_by_run(runs.size, readings)
+  replies = found.inputs.logs.map((id, entry) => reply(id, entry))
+  Logs {
+    items: List.filled_by(replies.size, at => ListedLog {
+      log: format.Flat { value: replies[at] },
+      logged_kg: logged[at],
+    }),
+  }
 }
 
 // Makes a manager's change to one log.

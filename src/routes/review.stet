@@ -4,7 +4,7 @@ import json { Json }
 import server/http { Request, SignedIn }
 import server/verbs { Verbs }
 import /src/access { Viewer }
-import /src/batch { Batch }
+import /src/batch { Batch, LogEntry }
 import /src/harvest/cleaning { Reading, Reason, Run, Status }
 import /src/harvest/plane { Plane }
 import /src/preview { Preview }
@@ -30,11 +30,9 @@ pub fn plane_of(state: State, viewer: Viewer, batch: Batch) -> Plane {
   Plane(field.latitude, field.longitude)
 }
 
-// Verdicts aren't stored. They're worked out from the logs each time, so they're never out of date.
-pub fn clean(state: State, viewer: Viewer, id: Str) -> Cleaned {
-  batch = batches.find(state, viewer, id)
-  plane = plane_of(state, viewer, batch)
-  runs = batch.inputs.logs.map((log, entry) => {
+// `logs` are those of the batch with this id.
+pub fn runs_of(state: State, viewer: Viewer, id: Str, logs: Map<Text, LogEntry>) -> List<Run> {
+  logs.map((log, entry) => {
     stored = state.samples.get((viewer.farm(), id, log)) else panic("a log has its samples")
     Run {
       samples: viewer.open(stored),
@@ -43,7 +41,13 @@ pub fn clean(state: State, viewer: Viewer, id: Str) -> Cleaned {
       restored: entry.restored,
     }
   })
+}
 
+// Verdicts aren't stored. They're worked out from the logs each time, so they're never out of date.
+pub fn clean(state: State, viewer: Viewer, id: Str) -> Cleaned {
+  batch = batches.find(state, viewer, id)
+  plane = plane_of(state, viewer, batch)
+  runs = runs_of(state, viewer, id, batch.inputs.logs)
   Cleaned { readings: cleaning.clean(runs, plane, batch.inputs.settings.filters), batch, plane }
 }
 
