@@ -17,11 +17,8 @@ pub data Machine {
 // `names` has each run's machine. No two of the tickets' spans may clash. Machines come in the
 // order of their first runs, and then of their first tickets.
 pub fn calibrate(names: [Text], tickets: Map<Text, Ticket>, readings: [Reading]) -> List<Machine> {
-  var machines = machines_in(names, tickets), owners = List.filled(names.size, 0)
-  for at, machine in machines {
-    for run in machine.runs { owners[run] = at }
-  }
-
+  var machines = machines_in(names, tickets)
+  owners = owners_of(names.size, machines)
   for reading in readings {
     if reading.step.grain_kg() is some(kg) {
       machines[owners[reading.run]].log(Moment.from_seconds(reading.step.second), kg)
@@ -52,6 +49,16 @@ fn machines_in(names: [Text], tickets: Map<Text, Ticket>) -> List<Machine> {
   by_name.values()
 }
 
+// Returns the position of each run's machine.
+pub fn owners_of(runs: Size, machines: [Machine]) -> List<Int> {
+  var owners = List.filled(runs, 0)
+  for at, machine in machines {
+    for run in machine.runs { owners[run] = at }
+  }
+
+  owners
+}
+
 // Spans don't clash, so two that begin together are the same span.
 fn Machine.weigh(edit self, take load: WeighedSpan) {
   at = @spans.partition_point(span => span.from < load.from)
@@ -62,10 +69,15 @@ fn Machine.weigh(edit self, take load: WeighedSpan) {
   }
 }
 
+// Returns the position of the span that holds this time.
+pub fn Machine.find_span(self, time: Moment) -> Int? {
+  at = @spans.partition_point(span => span.to <= time)
+  if at < @spans.size and @spans[at].from <= time { at } else { none }
+}
+
 fn Machine.log(edit self, time: Moment, kg: F64) {
   @logged_kg += kg
-  at = @spans.partition_point(span => span.to <= time)
-  if at < @spans.size and @spans[at].from <= time { @spans[at].logged_kg += kg }
+  if @find_span(time) is some(at) { @spans[at].logged_kg += kg }
 }
 
 fn WeighedSpan.is_empty(self) -> Bool { @logged_kg == 0.0 }
