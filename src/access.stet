@@ -75,6 +75,9 @@ pub fn Viewer.open<T: Copy + Owned>(self, row: Private<T>?) -> T {
 // A batch's revision counts the changes to its tickets, so it would give away the number of loads.
 pub fn Viewer.sees_revisions(self) -> Bool { may(@role, :manage) }
 
+// The logs' shares add up to the tickets' weight, and show the machines' factors.
+pub fn Viewer.sees_shares(self) -> Bool { may(@role, :manage) }
+
 // Anyone may take back what's their own, such as their place on the farm. A manager may take back
 // anyone's.
 pub fn Viewer.permit_removal(self, belongs_to: Str) {

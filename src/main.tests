@@ -943,6 +943,107 @@ test "each log lists the grain that it logged, counted and rounded as the previe
   })
 }
 
+fn Crew.shares(self, batch: Str) -> Text { of_logs(@manager, batch, "net_kg") }
+
+// The path of the log at that place in the list.
+fn Crew.log_at(self, batch: Str, at: Int) -> Text {
+  "{batch}/logs/{@manager.get("{batch}/logs").text_at("items.{at}.id")}"
+}
+
+test "the logs share the weight as it was weighed, whatever is filtered, restored or accepted"
+    with scenarios {
+  with_server(() => {
+    crew = start_farm("ann")
+    (batch, manager) = (crew.two_lanes([], []), crew.manager)
+    expect crew.shares(batch) == "null, null"
+    _ = manager.put("{batch}/tickets/A1", `{"net_kg":2040,"moisture_percent":22.6}`)
+    expect crew.shares(batch) == "927, 1113"
+
+    // The first of these discards every reading.
+    for filters in [`{"min_flow_kg_s":30}`, `{"min_flow_kg_s":0.1,"pass_start_s":10}`] {
+      expect manager.patch("{batch}/settings", "\{\"filters\":{filters}}").status() == 200
+      expect crew.shares(batch) == "927, 1113"
+    }
+
+    crew.restore(batch, [1])
+    expect crew.shares(batch) == "927, 1113"
+    expect manager.post("{batch}/accept", approval(manager, batch)).status() == 200
+    expect crew.shares(batch) == "927, 1113"
+    expect of_logs(manager, batch, "logged_kg") == "1020, 1224"
+  })
+}
+
+test "a log's share goes by its machine's factor" with scenarios {
+  with_server(() => {
+    crew = start_farm("ann")
+    checked = crew.two_lanes([the_check()], [1640])
+    expect crew.shares(checked) == "1020, 1020"
+    expect of_logs(crew.manager, checked, "logged_kg") == "1020, 1224"
+
+    reds = Load { net_kg: 200, machine: "red", from: "10:00:10", to: "10:00:20" }
+    expect crew.shares(crew.two_lanes([the_check(), reds], [2400])) == "1500, 1500"
+    expect crew.shares(crew.two_lanes([the_check(), reds], [2401])) == "1501, 1500"
+
+    three = crew.two_lanes([the_check()], [2150])
+    crew.cut_lane(three, "Red", 25.0, 10.0, minute: 1)
+    expect crew.shares(three) == "1020, 1020, 510"
+    expect crew.manager.delete(crew.log_at(three, 2)).status() == 204
+    expect crew.shares(three) == "1530, 1020"
+  })
+}
+
+test "the logs have no shares with a bad factor, an empty span or no grain" with scenarios {
+  with_server(() => {
+    crew = start_farm("ann")
+    misspelled = Load { ..the_check(), machine: "gren" }
+    for batch in [crew.two_lanes([the_check()], []), crew.two_lanes([misspelled], [1640])] {
+      expect crew.shares(batch) == "null, null"
+      expect of_logs(crew.manager, batch, "logged_kg") == "1020, 1224"
+    }
+
+    bare = crew.open_batch()
+    _ = weigh(crew.manager, bare, "A1", 1000, 14)
+    expect crew.shares(bare) == ""
+    crew.cut_lane(bare, "red", 5.0, 0.0)
+    expect crew.shares(bare) == "null"
+
+    // With no span, a factor of 10 is no fault.
+    expect crew.shares(crew.two_lanes([], [22_440])) == "10200, 12240"
+  })
+}
+
+test "a share follows a corrected delay, and a log with no grain gets none" with scenarios {
+  with_server(() => {
+    crew = start_farm("ann")
+    batch = crew.two_lanes([], [1000])
+    crew.cut_lane(batch, "blue", 25.0, 0.0)
+    expect crew.manager.patch(crew.log_at(batch, 1), `{"delay_s":10}`).status() == 200
+    expect of_logs(crew.manager, batch, "logged_kg") == "1020, 984, 0"
+    expect crew.shares(batch) == "509, 491, 0"
+  })
+}
+
+test "kilograms left over go to the logs that lost the most, and then to the earlier"
+    with scenarios {
+  with_server(() => {
+    crew = start_farm("ann")
+    batch = crew.two_lanes([], [4])
+    crew.cut_lane(batch, "blue", 25.0, 20.0)
+    expect crew.shares(batch) == "1, 2, 1"
+    _ = weigh(crew.manager, batch, "A1", 5, 14)
+    expect crew.shares(batch) == "2, 2, 1"
+  })
+}
+
+test "an operator isn't shown the shares" with scenarios {
+  with_server(() => {
+    crew = start_farm("ann")
+    batch = crew.two_lanes([the_check()], [1640])
+    expect of_logs(crew.operator, batch, "logged_kg") == "1020, 1224"
+    expect not crew.operator.get("{batch}/logs").body.contains("net_kg")
+  })
+}
+
 test "only the list of logs has their weights" with scenarios {
   with_server(() => {
     crew = start_farm("ann")
@@ -952,7 +1053,7 @@ test "only the list of logs has their weights" with scenarios {
     log = first_log(manager, batch)
     expect not uploaded.body.contains("_kg")
     expect manager.get("{batch}/logs").json_at("items.0")
-      == uploaded.body.replace("}", `,"logged_kg":800}`)
+      == uploaded.body.replace("}", `,"logged_kg":800,"net_kg":900}`)
     expect manager.patch(log, `{"delay_s":10}`).body == uploaded.body
     expect manager.post("{log}/restore", `{"readings":[]}`).body == uploaded.body
   })

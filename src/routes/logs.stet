@@ -112,7 +112,12 @@ fn upload(
   })
 }
 
-pub data ListedLog is Json { log: format.Flat<LogReply>, logged_kg: Int }
+pub data ListedLog is Json {
+  log: format.Flat<LogReply>,
+  logged_kg: Int,
+  net_kg: Int??,  // left out for an operator, and null if the logs have no shares
+}
+
 pub data Logs is Json { items: List<ListedLog> }
 
 fn list(caller: SignedIn<Text>, request: Request, farm: Str, batch: Str) -> Logs {
@@ -125,11 +130,13 @@ pub fn shown_to(state: State, caller: SignedIn<Text>, farm: Str, batch: Str) -> 
   runs = review.runs_of(state, viewer, batch, found.inputs.logs)
   readings = cleaning.unjudged(runs, review.plane_of(state, viewer, found))
   logged = preview.logged_kg_by_run(runs.size, readings)
+  shares = if viewer.sees_shares() { some(found.inputs.shares(readings)) } else { none }
   replies = found.inputs.logs.map((id, entry) => reply(id, entry))
   Logs {
     items: List.filled_by(replies.size, at => ListedLog {
       log: format.Flat { value: replies[at] },
       logged_kg: logged[at],
+      net_kg: shares.map(seen => seen.map(kgs => kgs[at])),
     }),
   }
 }
