@@ -13,6 +13,8 @@ data Span is Json { net_kg: Int, logged_kg: Int }
 data Machine is Json { factor: F64, spans: List<Span> }
 data Preview is Json { revision: Int, readings: Int, passes: Int, machines: List<Machine> }
 data Load is Json { net_kg: Int, moisture_percent: Int, machine: Text, from: Moment, to: Moment }
+data Log is Json { logged_kg: Int, net_kg: Int }
+data Logs is Json { items: List<Log> }
 data Cell is Json { row: Int, column: Int, kg: Int, area_m2: Int }
 data GridPage is Json { cells: List<Cell>, next: Int? }
 
@@ -80,6 +82,12 @@ fn check_grid(api: web.Client, farm: Str, batch: Str, total_kg: Int) {
   }
 }
 
+fn check_shares(api: web.Client, farm: Str, batch: Str, shares: [Int]) {
+  logs = api.get_json<Logs>("/farms/{farm}/batches/{batch}/logs").items
+  if logs.any(log => log.logged_kg != 1_299_995) { panic("a log's grain is wrong") }
+  if logs.map(log => log.net_kg) != shares { panic("a log's share is wrong") }
+}
+
 // Each span is 245 s, in which a machine logs 3,185 kg. The machines' factors go from 0.8 to 1.2.
 // The ticket that's already there is replaced.
 fn weigh_spans(api: web.Client, farm: Str, batch: Str) {
@@ -117,6 +125,7 @@ fn main() {
   _ = exec.stop(server, :kill, 0s)
   server = start()
   check_grid(api, farm, batch, 930_233)
+  check_shares(api, farm, batch, List.filled(machines, 200_000))
 
   _ = api.post_json<Created>("/farms/{farm}/batches/{batch}/reopen", "\{}")
   weigh_spans(api, farm, batch)
@@ -129,6 +138,7 @@ fn main() {
   }
 
   check_grid(api, farm, batch, 2000 * 3185)
+  check_shares(api, farm, batch, List.filled_by(machines, at => 127_400 * (8 + at)))
 
   // On Windows, :term is a kill.
   stopped = exec.stop(server, :term, 10s)
