@@ -8,7 +8,6 @@ import ./harvest/grid { Grid }
 import ./harvest/ground { CellSize, WidthM }
 import ./harvest/scale { Moisture, Span, Ticket }
 import ./harvest/sensors { Machine }
-import ./harvest/shares
 import ./harvest/track { DelaySeconds }
 
 const max_logs = 500
@@ -190,11 +189,6 @@ pub fn Inputs.net_kg(self) -> Int { @tickets.values().sum(ticket => ticket.net_k
 
 pub fn Inputs.standard_kg(self) -> Int {
   scale.standard_kg(@tickets.values(), @settings.standard_moisture_percent)
-}
-
-// Each log's share of the net weight. `readings` are those of these logs, and needn't be judged.
-pub fn Inputs.shares(self, readings: [Reading]) -> List<Int>? {
-  shares.of_runs(@logs.map((_, entry) => entry.machine), @tickets, readings)
 }
 
 // Here and below, `readings` are those of these logs, once they've been cleaned.

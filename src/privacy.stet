@@ -9,7 +9,7 @@ import ./routes/logs { Logs }
 import ./routes/tickets { Tickets }
 import ./state { State }
 
-pub type Route = batch | logs | tickets
+pub type Route = batch | tickets
 pub data Get { route: Route, farm: Text, batch: Text }
 
 type Outcome = batch(BatchReply) | logs(Logs) | tickets(Tickets) | refused(error.Error)
@@ -17,7 +17,6 @@ type Outcome = batch(BatchReply) | logs(Logs) | tickets(Tickets) | refused(error
 fn reply_to(state: State, caller: SignedIn<Text>, get: Get) -> Outcome {
   match get.route {
     :batch => :batch(batches.shown_to(state, caller, get.farm, get.batch))
-    :logs => :logs(logs.shown_to(state, caller, get.farm, get.batch))
     :tickets => :tickets(tickets.shown_to(state, caller, get.farm, get.batch))
   }
 }
@@ -50,6 +49,35 @@ pub fn tickets_change_no_reply(
 
   after = outcome_of(state, caller, get)
   prove if get.route is :batch { identical(before, after) }
-  prove if get.route is :logs { identical(before, after) }
+  proof_only(identical(before, after))
+}
+
+fn list_of_logs(state: State, caller: SignedIn<Text>, farm: Str, batch: Str) -> Outcome {
+  :logs(logs.shown_to(state, caller, farm, batch) catch refusal { return :refused(refusal) })
+}
+
+// The same for the list of any batch's logs, which takes too long to prove along with the others.
+pub fn tickets_change_no_list_of_logs(
+  edit state: State,
+  caller: SignedIn<Text>,
+  listed_farm: Str,
+  listed_batch: Str,
+  weigher: Viewer,
+  batch: Str,
+  other_tickets: Map<Text, Ticket>,
+) -> ProofOnly<Bool> fails nothing {
+  claim result
+
+  farm = weigher.open(state.farms.get(weigher.farm())) catch _ { return proof_only(true) }
+  if farm.people.get(caller.id) is some(:manager) { return proof_only(true) }
+
+  before = list_of_logs(state, caller, listed_farm, listed_batch)
+  _ = batches.revise(edit state, weigher, batch, inputs => {
+    inputs.tickets = other_tickets
+  }) catch _ {
+    return proof_only(true)
+  }
+
+  after = list_of_logs(state, caller, listed_farm, listed_batch)
   proof_only(identical(before, after))
 }

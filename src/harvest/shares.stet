@@ -8,6 +8,12 @@ import ./sensors { Machine }
 // Returns each run's share of the tickets' net weight, given what `sensors.calibrate` takes. There
 // are no shares without a ticket or any logged grain, or if the factors are refused.
 pub fn of_runs(names: [Text], tickets: Map<Text, Ticket>, readings: [Reading]) -> List<Int>? {
+  claim if result is some(shares) {
+    shares.size == names.size
+      and shares.sum() == tickets.values().sum(ticket => ticket.net_kg)
+      and every kg in shares { kg >= 0 }
+  }
+
   if tickets.is_empty() { return none }
   machines = sensors.calibrate(names, tickets, readings)
   _ = sensors.corrections(machines) catch _ { return none }
@@ -18,6 +24,8 @@ pub fn of_runs(names: [Text], tickets: Map<Text, Ticket>, readings: [Reading]) -
 fn nat(number: Int) -> Nat { Nat.from_u64(u64(number)) }
 
 fn sum_of(numbers: [Nat]) -> Nat {
+  claim result.value() == numbers.sum(number => number.value())
+
   var total = Nat.zero()
   for number in numbers { total = total.add(number) }
   total
@@ -31,6 +39,8 @@ fn digits_of(flow: F64) -> (Int, Int) { flow.decimal_digits() else panic("flows 
 
 // The grain is counted in units of the finest decimal place that any flow has.
 fn logged_by_run(runs: Size, machines: [Machine], readings: [Reading]) -> List<Logged> {
+  claim result.size == runs
+
   powers = readings.filter_map(reading => reading.step.flow_kg_s.map(flow => digits_of(flow).1))
   finest = powers.min() else 0
   owners = sensors.owners_of(runs, machines)
@@ -52,6 +62,8 @@ fn logged_by_run(runs: Size, machines: [Machine], readings: [Reading]) -> List<L
 // Returns numbers in proportion to each run's grain times its machine's factor. These are the
 // factors of `sensors.calibrate`, multiplied by all their denominators to make them whole.
 fn corrected(logged: [Logged], machines: [Machine], net_kg: Int) -> List<Nat> {
+  claim result.size == logged.size
+
   weighed = machines.filter(machine => not machine.spans.is_empty())
   in_spans = weighed.map(machine => sum_of(machine.runs.map(run => logged[run].in_spans)))
   var common = nat(1)
@@ -79,11 +91,21 @@ fn corrected(logged: [Logged], machines: [Machine], net_kg: Int) -> List<Nat> {
 // Each share is rounded down, and the kilograms left over go to those that lost the most, or in a
 // tie to the earlier. It's `decimal.split_by_weights`, for weights of any size.
 fn split(total_kg: Size, weights: [Nat]) -> List<Int>? {
+  claim (result is none) == (weights.sum(weight => weight.value()) == 0)
+  claim if result is some(shares) {
+    shares.size == weights.size and shares.sum() == total_kg and every kg in shares { kg >= 0 }
+  }
+
   whole = sum_of(weights)
   if whole.is_zero() { return none }
 
   var shares = List<Int>(), lost = List<Nat>()
-  for weight in weights {
+  for at, weight in weights {
+    // What's been shared out and what's been lost make up what's due so far.
+    invariant shares.sum() * whole.value() + lost.sum(part => part.value())
+      == total_kg * weights[..at].sum(earlier => earlier.value())
+    invariant 0 <= lost.sum(part => part.value()) <= at * whole.value()
+
     due = weight.mul(nat(total_kg)).div_rem(whole) else panic("the whole isn't zero")
     shares.push(Int(due.quotient.to_u64() else panic("no share is over the total")))
     lost.push(due.remainder)
@@ -92,6 +114,12 @@ fn split(total_kg: Size, weights: [Nat]) -> List<Int>? {
   var by_loss = List.filled_by(weights.size, at => at)
   by_loss.sort_with((a, b) => lost[a].compare(lost[b]) > 0)
   left_kg = total_kg - shares.sum()
-  for at in by_loss[..left_kg] { shares[at] += 1 }
+  prove 0 <= left_kg <= by_loss.size
+  for given, at in by_loss[..left_kg] {
+    invariant shares.sum() == total_kg - left_kg + given
+
+    shares[at] += 1
+  }
+
   shares
 }

@@ -7,17 +7,20 @@ import server/http { Created, Reply, Request, Response, SignedIn }
 import server/private_rows { Private }
 import server/saved_state { Tx }
 import server/verbs { Verbs }
-import /src/access
+import /src/access { Viewer }
 import /src/batch { LogEntry }
 import /src/farm { Name }
 import /src/harvest/cleaning
 import /src/harvest/ground { WidthM }
 import /src/harvest/log_file
+import /src/harvest/plane { Plane }
+import /src/harvest/scale { Ticket }
+import /src/harvest/shares
 import /src/harvest/track { DelaySeconds }
 import /src/preview
 import /src/state { database, State }
 import ./batches
-import ./review
+import ./review { StoredSamples }
 
 pub fn add_routes(edit router: http.Router<Text>) {
   router.with(http.Options { max_body: 20 << 20, cpu: 5s }, group => {
@@ -127,16 +130,31 @@ fn list(caller: SignedIn<Text>, request: Request, farm: Str, batch: Str) -> Logs
 pub fn shown_to(state: State, caller: SignedIn<Text>, farm: Str, batch: Str) -> Logs {
   viewer = access.viewer_for(state, caller, farm, :work)
   found = batches.find(state, viewer, batch)
-  runs = review.runs_of(state, viewer, batch, found.inputs.logs)
-  readings = cleaning.unjudged(runs, review.plane_of(state, viewer, found))
-  logged = preview.logged_kg_by_run(runs.size, readings)
-  shares = if viewer.sees_shares() { some(found.inputs.shares(readings)) } else { none }
-  replies = found.inputs.logs.map((id, entry) => reply(id, entry))
+  tickets = if viewer.sees_shares() { some(found.inputs.tickets) } else { none }
+  plane = review.plane_of(state, viewer, found)
+  samples = review.samples_of(state, farm, batch, found.inputs.logs)
+  listing(viewer, found.inputs.logs, samples, plane, tickets)
+}
+
+// This is never given the filters, and it's only given the tickets if the viewer may see the
+// shares.
+fn listing(
+  viewer: Viewer,
+  logs: Map<Text, LogEntry>,
+  samples: [StoredSamples],
+  plane: Plane,
+  tickets: Map<Text, Ticket>?,
+) -> Logs {
+  readings = cleaning.unjudged(review.runs_of(viewer, logs.values(), samples), plane)
+  names = logs.map((_, entry) => entry.machine)
+  weighed = tickets.map(seen => shares.of_runs(names, seen, readings))
+  logged = preview.logged_kg_by_run(logs.size, readings)
+  replies = logs.map((id, entry) => reply(id, entry))
   Logs {
     items: List.filled_by(replies.size, at => ListedLog {
       log: format.Flat { value: replies[at] },
       logged_kg: logged[at],
-      net_kg: shares.map(seen => seen.map(kgs => kgs[at])),
+      net_kg: weighed.map(seen => seen.map(kgs => kgs[at])),
     }),
   }
 }

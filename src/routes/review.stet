@@ -2,10 +2,12 @@
 import error
 import json { Json }
 import server/http { Request, SignedIn }
+import server/private_rows { Private }
 import server/verbs { Verbs }
 import /src/access { Viewer }
 import /src/batch { Batch, LogEntry }
 import /src/harvest/cleaning { Reading, Reason, Run, Status }
+import /src/harvest/log_file { Sample }
 import /src/harvest/plane { Plane }
 import /src/preview { Preview }
 import /src/state { database, State }
@@ -30,15 +32,33 @@ pub fn plane_of(state: State, viewer: Viewer, batch: Batch) -> Plane {
   Plane(field.latitude, field.longitude)
 }
 
+pub type StoredSamples = Private<List<Sample>>?
+
 // `logs` are those of the batch with this id.
-pub fn runs_of(state: State, viewer: Viewer, id: Str, logs: Map<Text, LogEntry>) -> List<Run> {
-  logs.map((log, entry) => {
-    stored = state.samples.get((viewer.farm(), id, log)) else panic("a log has its samples")
+pub fn samples_of(
+  state: State,
+  farm: Str,
+  id: Str,
+  logs: Map<Text, LogEntry>,
+) -> List<StoredSamples> {
+  // This shows the proof in privacy.stet that reading the disk twice gives the same rows.
+  claim identical(result, keys_of(farm, id, logs).map(key => state.samples.row(key)))
+
+  keys_of(farm, id, logs).map(key => state.samples.get(key))
+}
+
+fn keys_of(farm: Str, id: Str, logs: Map<Text, LogEntry>) -> List<(Text, Text, Text)> {
+  logs.map((log, _) => (farm, id, log))
+}
+
+pub fn runs_of(viewer: Viewer, logs: [LogEntry], samples: [StoredSamples]) -> List<Run> {
+  List.filled_by(logs.size, at => {
+    stored = samples[at] else panic("a log has its samples")
     Run {
       samples: viewer.open(stored),
-      width: entry.width_m,
-      delay: entry.delay_s,
-      restored: entry.restored,
+      width: logs[at].width_m,
+      delay: logs[at].delay_s,
+      restored: logs[at].restored,
     }
   })
 }
@@ -47,7 +67,8 @@ pub fn runs_of(state: State, viewer: Viewer, id: Str, logs: Map<Text, LogEntry>)
 pub fn clean(state: State, viewer: Viewer, id: Str) -> Cleaned {
   batch = batches.find(state, viewer, id)
   plane = plane_of(state, viewer, batch)
-  runs = runs_of(state, viewer, id, batch.inputs.logs)
+  logs = batch.inputs.logs
+  runs = runs_of(viewer, logs.values(), samples_of(state, viewer.farm(), id, logs))
   Cleaned { readings: cleaning.clean(runs, plane, batch.inputs.settings.filters), batch, plane }
 }
 
