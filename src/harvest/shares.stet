@@ -104,6 +104,8 @@ fn split(total_kg: Size, weights: [Nat]) -> List<Int>? {
     // What's been shared out and what's been lost make up what's due so far.
     invariant shares.sum() * whole.value() + lost.sum(part => part.value())
       == total_kg * weights[..at].sum(earlier => earlier.value())
+
+    // No share loses more than a kilogram.
     invariant 0 <= lost.sum(part => part.value()) <= at * whole.value()
 
     due = weight.mul(nat(total_kg)).div_rem(whole) else panic("the whole isn't zero")
@@ -114,6 +116,8 @@ fn split(total_kg: Size, weights: [Nat]) -> List<Int>? {
   var by_loss = List.filled_by(weights.size, at => at)
   by_loss.sort_with((a, b) => lost[a].compare(lost[b]) > 0)
   left_kg = total_kg - shares.sum()
+
+  // So there are always enough shares to take what's left over, one each.
   prove 0 <= left_kg <= by_loss.size
   for given, at in by_loss[..left_kg] {
     invariant shares.sum() == total_kg - left_kg + given
