@@ -47,3 +47,60 @@ and a ticket of 2,040 kg, so the shares are 927 and 1,113. No reply warns of any
 
 Rule 5 has a gap in its checks: the proofs and tests that hide the tickets from an operator are all about an open
 batch. By hand, an operator's replies about an accepted batch were the same for two sets of tickets.
+
+## 2027-01-07, at 8b62df0
+**One small bug was found.** This review looked where the one above didn't.
+
+Tried on the built server:
+- Upgrading data that dc2e686 stored, with twin tickets, wandering clocks, restored readings and accepted
+  batches. The old replies' values all stayed. It refuses to start on a damaged journal or beside a second server
+  on the same data, and the old build refuses the new data.
+- Uploads that break off, repeated or empty query values, odd numbers, quotes and columns, one idempotency key
+  for different uploads, and partial changes to the settings.
+- Loggers that write every 2 to 4 s, lose rows, round or repeat their positions, or have the wrong time.
+  Restoring by reason, one sloping crop in each hemisphere at three cell sizes, and a tie of 40,000 readings.
+- Correcting, reopening and removing a batch of 500,000 restored readings, each in under 0.4 s. With 20 m
+  headers at 14 m/s, a preview took 10 s, and ten at once held up no other call.
+- Three people racing for one invitation, two managers leaving at once, another farm's code, field and page
+  cursor, removing fields between pages, and the quotas on farms, invitations and fields.
+
+### Bug
+**A log is refused if two of the columns that should be ignored have the same name.** Upload this to
+`B/logs?machine=red&width_m=10`:
+
+    time,latitude,longitude,flow_kg_s,speed,unit,moisture,unit
+    2026-08-01T10:00:00Z,52,1,20,7.2,km/h,14,%
+
+It should get 201, since README.md says of a log's four columns that "any others are ignored". It gets 400,
+"two columns have the same name, on line 1", which doesn't say which. With the last column renamed, it's taken.
+Nothing is lost, but each file from such a logger has to be edited.
+
+### For the owner to decide
+These follow the written rules, but could hurt. They're numbered on from those above, with the same lanes. A lane
+is at 20 kg/s and a ticket at 14% unless it's said otherwise. Only those in 15 are refused.
+
+9. **Should a day's log that covers two fields count both in one batch?** A field has no boundary but the 5 km
+   limit. Upload a log with a lane here and another 500 m east, and a ticket of 1,020 kg for this one. The grid has
+   2,000 m² at 5,100 kg/ha, not 1,000 m² at 10,200, and half of its grain is in the other field. Add `green`'s one
+   lane and its 1,020 kg, and the shares are 1,360 and 680. No filter can leave the other field out.
+10. **Should a log from another year be taken?** To two lanes and 2,040 kg, add last year's file for the first
+    lane, at 10 kg/s. This year's readings there become the overlaps, the even crop shows 6,800 and 13,600 kg/ha,
+    and the old log is paid 408 kg. A clock that's an hour slow does the like. `green` follows `red` 6 m over, at
+    12 kg/s, with 1,600 kg in all, and an even 10,000 kg/ha becomes 12,400 and 6,000.
+11. **Should replacing a ticket say what it replaced?** If two scales both print a ticket 17, of 20,000 and
+    9,000 kg, both get the same 200 and the first load is gone. Correcting only a ticket's moisture drops its
+    span, unless that's sent again. And `17` retyped as `017` is a second load.
+12. **Should poor ground be shown at the good ground's yield?** Take three lanes, two more at 6 kg/s, and 3,600 kg.
+    The poor lanes are all outliers, so every cell has 7,200 kg/ha, where the crop had 10,000 and 3,000. The
+    preview counts the outliers, and restoring them puts it right.
+13. **Should the grid dock each machine for its own loads' moisture?** Two lanes each have a span of 1,020 kg, one
+    at 14% and one at 30%. At the standard moisture those are 1,020 and 830 kg, but each lane gets 925.
+14. **Should these logs be taken without a word?**
+    - A `note` column has a ditto mark (`"`) in a lane's rows 11 and 31. CSV reads all between them as one cell, so
+      20 rows vanish with no reason given, and `logged_kg` is 620, not 1,020.
+    - At 1.5 m/s, the GPS gives a new position only every other second. Half of the readings are `too_slow`, and
+      that machine's ground gets 5,100 kg/ha beside another's 10,100, in an even crop.
+    - A row has the position 0, 0, for a lost fix. If it's restored, the grid gets a cell there, of 1 m² and 16 kg.
+15. **Should a sound log be refused for its clock?** One whose rows are 0.9999 s apart is refused whole at line
+    5,003. And if a minute's file starts at 10:00:00.01, the next at 10:00:59.99 gets 409 `log_exists`, though they
+    share no row.
