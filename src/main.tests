@@ -691,18 +691,34 @@ test "a bend is harvested if it's in the crop" with scenarios {
   })
 }
 
-// Uploads 100 m at 2 m/s with a header of 10 m, from that minute past 10:00 on 2026-08-01.
-// Positions have seven decimals, as a logger's do.
-fn Crew.cut_lane(self, batch: Str, machine: Str, east: F64, flow: log_file.Flow, minute: Int = 0) {
+// A row of a lane: how many seconds along it is, and its flow.
+type LaneRow = (Int, log_file.Flow)
+
+fn steady(rows: Int, flow: log_file.Flow) -> List<LaneRow> {
+  List.filled_by(rows, second => (second, flow))
+}
+
+// Goes north at 2 m/s, from that minute past 10:00 on 2026-08-01. Positions have seven decimals, as
+// a logger's do.
+fn lane_file(east: F64, rows: [LaneRow], minute: Int = 0) -> Text {
   var log = "time,latitude,longitude,flow_kg_s\n"
-  for second in 0..=50 {
+  for (second, flow) in rows {
     (latitude, longitude) = drive.field().degrees_of(Point { east, north: 2.0 * F64(second) })
-    time = "2026-08-01T10:{minute.zero_pad(2)}:{second.zero_pad(2)}Z"
+    time = "2026-08-01T10:{(minute + second / 60).zero_pad(2)}:{(second % 60).zero_pad(2)}Z"
     log.add("{time},{latitude.to_fixed(7)},{longitude.to_fixed(7)},{flow}\n")
   }
 
-  expect @operator.post("{batch}/logs?machine={machine}&width_m=10&delay_s=0", log, :text).status()
-    == 201
+  log
+}
+
+// The header is 10 m wide.
+fn Crew.send(self, batch: Str, machine: Str, file: Str, delay_s: Int = 0) -> Reply {
+  @operator.post("{batch}/logs?machine={machine}&width_m=10&delay_s={delay_s}", file, :text)
+}
+
+// Uploads a lane of 100 m.
+fn Crew.cut_lane(self, batch: Str, machine: Str, east: F64, flow: log_file.Flow, minute: Int = 0) {
+  expect @send(batch, machine, lane_file(east, steady(51, flow), minute)).status() == 201
 }
 
 fn Crew.enter(self, batch: Str, number: Str, load: Load) {
@@ -1032,6 +1048,40 @@ test "kilograms left over go to the logs that lost the most, and then to the ear
     expect crew.shares(batch) == "1, 2, 1"
     _ = weigh(crew.manager, batch, "A1", 5, 14)
     expect crew.shares(batch) == "2, 2, 1"
+  })
+}
+
+test "a logger that writes every 5 s gets its share" with scenarios {
+  with_server(() => {
+    crew = start_farm("ann")
+    (later_flow, logged, shares) =
+      each((20.0, "11780, 11720", "12031, 11969"), (30.0, "11780, 14770", "10649, 13351"))
+    batch = crew.open_batch()
+    sparse: List<LaneRow> =
+      List.filled_by(121, at => (5 * at, if 5 * at < 300 { 20.0 } else { later_flow }))
+    _ = crew.send(batch, "red", lane_file(5.0, steady(601, 20.0)), delay_s: 12)
+    _ = crew.send(batch, "green", lane_file(15.0, sparse), delay_s: 12)
+    _ = weigh(crew.manager, batch, "A1", 24_000, 14)
+    expect of_logs(crew.manager, batch, "logged_kg") == logged
+    expect crew.shares(batch) == shares
+    expect crew.area_m2(batch) == 24_000
+  })
+}
+
+fn lacking(rows: [LaneRow], count: Int, from: Int) -> List<LaneRow> {
+  rows.filter(((second, _)) => not (from <= second < from + count))
+}
+
+test "a flow is found across a gap of 5 s, but not of 6 s" with scenarios {
+  with_server(() => {
+    crew = start_farm("ann")
+    for (lost_rows, logged, missing) in [(4, "780", 12), (5, "580", 17)] {
+      batch = crew.open_batch()
+      file = lane_file(5.0, lacking(steady(51, 20.0), lost_rows, from: 20))
+      _ = crew.send(batch, "red", file, delay_s: 12)
+      expect of_logs(crew.manager, batch, "logged_kg") == logged
+      expect crew.discarded_as(batch, :flow_missing).size == missing
+    }
   })
 }
 
