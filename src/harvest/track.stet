@@ -34,9 +34,21 @@ pub fn Step.metres(self) -> F64 {
 pub fn Step.speed_m_s(self) -> F64 { @metres() / F64(@seconds) }
 pub fn Step.grain_kg(self) -> F64? { @flow_kg_s.map(flow => flow * F64(@seconds)) }
 
+spec fn has_no_silence(samples: [Sample]) -> Bool {
+  every at in 1..samples.size { samples[at].second() - samples[at - 1].second() <= 5 }
+}
+
 // Returns a step for each sample. The samples are in order of time.
 pub fn follow(samples: [Sample], plane: Plane, delay: DelaySeconds) -> List<Step> {
   claim result.size == samples.size
+
+  // If the rows are never over 5 s apart, only grain that arrives after the last one is missed.
+  claim if has_no_silence(samples) {
+    every at, step in result {
+      step.flow_kg_s is not none
+        or samples[at].second() + delay > samples[samples.size - 1].second()
+    }
+  }
 
   var steps = List<Step>()
   for at, sample in samples {

@@ -16,6 +16,36 @@ test "grain is moved back to where it was cut, even past a missing row" {
   expect steps.last_items(10).all(step => step.flow_kg_s is none)
 }
 
+// A row comes this long after the one before.
+type Wait = Int where 1 <= it <= 8
+
+// Each row's flow is its number. The combine stands still.
+fn rows_after(waits: [Wait]) -> List<Sample> {
+  List.filled_by(waits.size, at => Sample {
+    time: Moment.from_ms(1000 * waits[..=at].sum() + 137 * at % 1000),
+    latitude: 52.0,
+    longitude: 1.0,
+    flow_kg_s: F64(at % 1000),
+  })
+}
+
+test "however often a logger writes, a reading gets the flow of the row that covers its grain" (
+  waits: List<Wait>,
+  delay: DelaySeconds,
+) {
+  samples = rows_after(waits)
+
+  // A row covers its own second, and those since the row before if that's at most 5 s.
+  var flows = Map<Int, F64>()
+  for at, sample in samples {
+    covered = if at > 0 and waits[at] <= 5 { waits[at] } else { 1 }
+    for back in 0..covered { flows[sample.second() - back] = sample.flow_kg_s }
+  }
+
+  expect follow(samples, drive.field(), delay).map(step => step.flow_kg_s)
+    == samples.map(sample => flows.get(sample.second() + delay))
+}
+
 test "the track breaks at a silence or a jump" {
   var combine = Combine(0.0, 0.0)
   combine.cut(40, 1.0)
