@@ -19,6 +19,7 @@
    reason.
 9. When the logs have shares, they add up to exactly the tickets' net weight, and none is negative.
 10. Filters and restored readings never change a log's share.
+11. If a log's rows are never over 5 s apart, only readings whose grain arrives after its last row lack a flow.
 
 ## Other rules
 - A field has one batch for each season. ASCII capitals, and spaces around its name, make no difference.
@@ -36,6 +37,8 @@
   from `logged_kg`, one step of area, and the readings around the join.
 - A header is 1 to 20 m wide, and a delay is 0 to 60 whole seconds. The flow in a log's first seconds,
   before the delay has passed, has no position and belongs to no reading.
+- If a log has no row for the second when a reading's grain reached the sensor, the reading gets the next
+  row's flow, so long as that row and the one before it are at most 5 s apart. Otherwise its flow is missing.
 - A pass is an unbroken stretch of cutting. It ends at a turn, a break in the track, or where the grain
   stops. The few metres on each side of a turn count as the turn.
 - A square metre is cut if the header passed over its centre going forward. In a turn, that's never

@@ -948,11 +948,11 @@ test "each log lists the grain that it logged, counted and rounded as the previe
       expect of_logs(person, batch, "logged_kg") == "1020, 1224"
     }
 
-    // One has 25.5 kg. In the other, a reading spans three seconds, and two have no flow.
+    // One has 25.5 kg. In the other, a reading spans three seconds, and the last has no flow.
     (half, gap) = (crew.open_batch(), crew.open_batch())
     crew.cut_lane(half, "red", 5.0, 0.5)
     _ = crew.upload_at(gap, ["00", "01", "04", "05"])
-    for (alone, kg) in [(half, 26), (gap, 32)] {
+    for (alone, kg) in [(half, 26), (gap, 40)] {
       expect of_logs(crew.manager, alone, "logged_kg") == "{kg}"
       expect crew.manager.get("{alone}/preview").int_at("logged_kg") == kg
     }

@@ -24,7 +24,7 @@ pub data Step {
   to: Pose,
   seconds: Int,       // 1 if there's no `from`
   turn_degrees: F64,  // between the way in and the way out
-  flow_kg_s: F64?,    // shifted for the delay, and none if the log doesn't have that second
+  flow_kg_s: F64?,    // shifted for the delay, and none in a silence or after the log's end
 }
 
 pub fn Step.metres(self) -> F64 {
@@ -75,14 +75,20 @@ pub fn follow(samples: [Sample], plane: Plane, delay: DelaySeconds) -> List<Step
 }
 
 // This goes by the clock and not by the row, so a missing row doesn't move all the grain after it.
+// A second that has no row takes the next row's flow, unless it's in a silence. The first sample
+// is no later than `second`.
 fn flow_at(samples: [Sample], second: Int) -> F64? {
-  sample = try samples.get(samples.partition_point(earlier => earlier.second() < second))
-  if sample.second() == second { sample.flow_kg_s } else { none }
+  at = samples.partition_point(earlier => earlier.second() < second)
+  next = try samples.get(at)
+  if next.second() > second and is_silence(samples[at - 1].second(), next.second()) { return none }
+  next.flow_kg_s
 }
 
+// The seconds are those of two neighbouring rows.
+fn is_silence(earlier: Int, later: Int) -> Bool { later - earlier > max_step_seconds }
+
 fn is_break(earlier: Step, later: Step) -> Bool {
-  later.second - earlier.second > max_step_seconds
-    or later.to.at.minus(earlier.to.at).length() > max_step_m
+  is_silence(earlier.second, later.second) or later.to.at.minus(earlier.to.at).length() > max_step_m
 }
 
 // Works out the headings, turns and moves along a stretch of track that has no break.

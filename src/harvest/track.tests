@@ -10,7 +10,7 @@ test "grain is moved back to where it was cut, even past a missing row" {
   _ = samples.remove(25)
   steps = steps_of(samples)
   expect (steps[20].grain_kg(), steps[21].grain_kg()) == (some(16.0), some(8.0))
-  expect steps[15].grain_kg() is none  // Its flow was in the missing row.
+  expect steps[15].grain_kg() == some(16.0)  // Its row is missing, so it has the next one's flow.
   expect (steps[25].seconds, steps[25].grain_kg()) == (2, some(16.0))
   expect (steps[25].speed_m_s() - 2.0).abs() < 1e-6
   expect steps.last_items(10).all(step => step.flow_kg_s is none)
