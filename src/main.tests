@@ -1085,6 +1085,72 @@ test "a flow is found across a gap of 5 s, but not of 6 s" with scenarios {
   })
 }
 
+// Red's lane is whole, and Green's beside it has these rows. Returns the batch's path.
+fn Crew.with_greens_rows(self, rows: [LaneRow], alone: Load, mixed_kg: Int) -> Text {
+  batch = @open_batch()
+  _ = @send(batch, "red", lane_file(5.0, steady(rows[rows.size - 1].0 + 1, 20.0)))
+  _ = @send(batch, "green", lane_file(15.0, rows))
+  @enter(batch, "A1", alone)
+  _ = weigh(@manager, batch, "A2", mixed_kg, 14)
+  batch
+}
+
+test "rows that are lost from a span stop the shares and the acceptance" with scenarios {
+  with_server(() => {
+    crew = start_farm("ann")
+    batch = crew.with_greens_rows(lacking(steady(51, 24.0), 8, from: 15), the_check(), 1640)
+    expect crew.shares(batch) == "null, null"
+    expect crew.refusal_naming(batch, "A1") == "broken_span"
+    expect crew.factors(batch) == "red 0.595, green 1.389"
+
+    _ = weigh(crew.manager, batch, "A1", 400, 14)
+    expect crew.shares(batch) == "1014, 1026"
+    expect crew.try_grid(batch, "kg").sum() == 2040
+  })
+}
+
+test "rows that are lost in the delay after a span break it too" with scenarios {
+  with_server(() => {
+    crew = start_farm("ann")
+    batch = crew.with_greens_rows(lacking(steady(51, 24.0), 8, from: 33), the_check(), 1640)
+    expect crew.shares(batch) == "1180, 860"
+    _ = crew.manager.patch(crew.log_at(batch, 1), `{"delay_s":12}`)
+    expect crew.shares(batch) == "null, null"
+    expect crew.refusal_naming(batch, "A1") == "broken_span"
+  })
+}
+
+test "a span may lose 2% of its length, and any time in which no grain flowed" with scenarios {
+  with_server(() => {
+    crew = start_farm("ann")
+    (lost_rows, flow_around, shares) =
+      each((6, 20.0, "11857, 12143"), (7, 20.0, "null, null"), (7, 0.0, "11794, 12206"))
+    var rows = steady(601, 20.0)
+    for second in [99, 107] { rows[second].1 = flow_around }
+    load = Load { net_kg: 6000, machine: "green", from: "10:00:00", to: "10:05:00" }
+    batch = crew.with_greens_rows(lacking(rows, lost_rows, from: 100), load, 18_000)
+    expect crew.shares(batch) == shares
+    if shares == "null, null" {
+      expect crew.refusal_naming(batch, "A1") == "broken_span"
+    } else {
+      expect crew.try_grid(batch, "kg").sum() == 24_000
+    }
+  })
+}
+
+test "a broken span is named by its first ticket, after an empty span and before a bad factor"
+    with scenarios {
+  with_server(() => {
+    crew = start_farm("ann")
+    batch = crew.with_greens_rows(lacking(steady(51, 24.0), 8, from: 15), the_check(), 9000)
+    crew.enter(batch, "A0", Load { ..the_check(), net_kg: 20 })
+    expect crew.factors(batch) == "red 7.76, green 1.458"
+    expect crew.refusal_naming(batch, "A1") == "broken_span"
+    crew.enter(batch, "A3", Load { ..the_check(), machine: "gren" })
+    expect crew.refusal_naming(batch, "A3") == "empty_span"
+  })
+}
+
 test "an operator isn't shown the shares" with scenarios {
   with_server(() => {
     crew = start_farm("ann")
