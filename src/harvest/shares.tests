@@ -5,6 +5,7 @@ import ./cleaning { Filters, Run }
 import ./drive { one_pass }
 import ./log_file { Flow, Sample }
 import ./scale { Span }
+import ./track { DelaySeconds }
 
 // Small weights tie often.
 test "splitting agrees with the library's, however large the weights are" (
@@ -69,16 +70,52 @@ test "no share is negative when only a float's error leaves a machine any weight
   expect harvest.shares() == some([0, 1836, 0])
 }
 
+// Rows that a log lacks, one after another.
+data Loss { from: LostRow, rows: LostRows }
+type LostRow = Int where 1 <= it <= 420
+type LostRows = Int where 1 <= it <= 40
+
+test "whatever rows a log loses, its share is withheld or is at most a little too large" (
+  first: Loss,
+  others: List<Loss>,
+  delay: DelaySeconds,
+) {
+  var combine = drive.Combine(0.0, 0.0)
+  combine.cut(500, 1.0)
+  whole = Run { ..combine.run(), delay }
+  var holed = copy whole
+  for loss in [first] + others {
+    holed.samples.retain(row => not (0s <= row.time - at_second(loss.from) < loss.rows * 1s))
+  }
+
+  // Both sensors are right, and each machine cut 8,000 kg.
+  tickets = [alone(4800, "green", 30, 330), mixed(11_200)]
+  harvest = Harvest { names: ["red", "green"], runs: [whole, holed], tickets }
+  shares = harvest.shares() else return
+
+  // The span may lose 6 s, and the 6 s whose grain arrived then, and 4 s at the edge of each.
+  expect shares[1] * (300 - 20) <= 8000 * 300
+}
+
 const machine_names: List<Text> = ["red", "green", "blue"]
 
-// Few flows and round weights make ties common. Some logs have gaps, or no grain. A span may be
-// shared, cross from one log to the next or miss them all, and a factor may be out of bounds.
+// Few flows and round weights make ties common. Some logs have gaps, or no grain, and some fall
+// silent, with or without grain on either side. A span may be shared, cross from one log to the
+// next or miss them all, and a factor may be out of bounds.
 fn any_harvest(edit rng: random.Rng) -> Harvest {
   flows: List<Flow> = [0.0, 8.1, 16.2, 16.2, 20.0, 20.25, 24.3]
   var names = List<Text>(), runs = List<Run>(), tickets = List<Ticket>()
   for at in 0..rng.below(6) {
     var run = steady_run(flows[rng.below(flows.size)], 70 * at)
     if rng.below(4) == 0 { run.samples.retain(_ => rng.below(9) > 0) }
+    if rng.below(3) == 0 {
+      gap = 1 + rng.below(run.samples.size - 9)
+      run.samples.remove_range(gap, gap + 4 + rng.below(4))
+      for edit row in run.samples[gap - 1..=gap] {
+        if rng.below(2) == 0 { row.flow_kg_s = 0.0 }
+      }
+    }
+
     name = machine_names[rng.below(3)]
     names.push(if rng.below(2) == 0 { name } else { " {name.upper_ascii()}" })
     runs.push(run)
@@ -130,6 +167,22 @@ fn hundredths(readings: [Reading]) -> Int {
   kgs.sum(kg => (kg * 100.0).round().to_int() else panic("it's a weight"))
 }
 
+fn Harvest.is_broken(self, span: Span) -> Bool {
+  var lost = 0
+  for at, run in @runs {
+    if @machine_of(at) != span.machine { continue }
+    for row in 1..run.samples.size {
+      (a, b) = (run.samples[row - 1], run.samples[row])
+      if b.second() - a.second() <= 5 or a.flow_kg_s + b.flow_kg_s == 0.0 { continue }
+      for second in a.second() + 1..b.second() {
+        if span.from <= Moment.from_seconds(second) < span.to + run.delay * 1s { lost += 1 }
+      }
+    }
+  }
+
+  100 * lost * 1s > 2 * (span.to - span.from)
+}
+
 // Returns none if the batch would be refused. A machine that logged no grain may have no factor.
 fn Harvest.factors(self, readings: [Reading]) -> Map<Text, Fraction>? {
   var factors = Map<Text, Fraction>(), rest = List<Text>(), rest_logged = 0
@@ -142,6 +195,7 @@ fn Harvest.factors(self, readings: [Reading]) -> Map<Text, Fraction>? {
     })
 
     if in_spans.has(0) { return none }
+    if loads.filter_map(load => load.span).any(span => @is_broken(span)) { return none }
     if loads.is_empty() {
       rest.push(name)
       rest_logged += hundredths(own)
