@@ -89,17 +89,21 @@
   `factor` has three decimals.
 - On acceptance, each used reading's grain is multiplied by its machine's factor, for estimates too, and then
   the grid is scaled to all the tickets. A batch with no span isn't corrected or refused, whatever its factor.
-- A batch with a span can't be accepted while a span has no logged grain (409 `empty_span`, with its first
-  ticket's number), or else while a factor is under 0.5 or over 2 (409 `bad_factor`, with the first such
-  machine). Those come before `no_grain` and `too_large`. The bounds apply to the unrounded factor, give or
-  take 1e-10 for the error of adding floats. A factor too large for a float is bad, and previews as null.
+- A whole second is lost if it lies between two neighbouring rows of a log that are over 5 s apart, unless both
+  have a flow of 0. A span is broken if its machine's lost seconds, from `from` until just before `to` plus
+  the delay of the log that lost them, are over 2% of its length. So one second can count against two spans.
+- A batch with a span can't be accepted while a span has no logged grain (409 `empty_span`), or else while one
+  is broken (409 `broken_span`), or else while a factor is under 0.5 or over 2 (409 `bad_factor`). The message
+  names the first such machine, or the first such span's first ticket, in the preview's order. Those come
+  before `no_grain` and `too_large`. The bounds apply to the unrounded factor, give or take 1e-10 for the
+  error of adding floats. A factor too large for a float is bad, and previews as null.
 - In the list of logs, a log's `logged_kg` counts all its readings, discarded or not, and is rounded as the
   preview's is. Its `net_kg` is its share of the tickets' net weight, by its logged grain, times its machine's
   factor if the batch has a span. Both are worked out afresh, even for an accepted batch.
 - The shares are worked out exactly, from each flow's decimal digits, of which up to 15 are sure to be kept.
   Each is rounded down, and the kilograms left over go to the logs that lost the most, and in a tie to the
-  earlier upload. All are null while the batch has no ticket or no logged grain, or would get `empty_span` or
-  `bad_factor`.
+  earlier upload. All are null while the batch has no ticket or no logged grain, or would get `empty_span`,
+  `broken_span` or `bad_factor`.
 - A batch can't be accepted without a ticket, or without grain in a used reading. Once accepted, it
   can't be removed until it's reopened.
 - An operator isn't shown a batch's `revision`, since it would count the tickets. They do see whether

@@ -204,6 +204,11 @@ fn Inputs.corrections(self, readings: [Reading]) -> Map<Int, F64> {
         `The span on ticket "{number}" has no logged grain. Check its machine and its times.`,
         [("number", number)],
       )
+      :broken_span(number) => error.with_sentence(
+        error.conflict("A span's log has lost too many rows.", code: "broken_span"),
+        `The log lost too many rows in the span on ticket "{number}". Enter it with no span, or weigh another load.`,
+        [("number", number)],
+      )
       :bad_factor(machine) => error.with_sentence(
         error.conflict("A machine's factor is under 0.5 or over 2.", code: "bad_factor"),
         `The factor for "{machine}" is under 0.5 or over 2. A time may be wrong, or tickets missing.`,

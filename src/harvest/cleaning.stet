@@ -51,6 +51,7 @@ pub data Reading {
   number: Int,
   step: Step,
   width: WidthM,
+  delay: DelaySeconds,
   is_restored: Bool,
   pass: Int? = none,  // counted from 1 in each log, and none unless the combine was cutting
   overlap_percent: F64 = 0.0,
@@ -138,6 +139,7 @@ pub fn unjudged(runs: [Run], field: Plane) -> List<Reading> {
         number: index + 1,
         step,
         width: run.width,
+        delay: run.delay,
         is_restored: false,
       })
     }
@@ -170,6 +172,7 @@ fn separate_passes(at: Int, run: Run, field: Plane, filters: Filters) -> List<Re
       number: index + 1,
       step,
       width: run.width,
+      delay: run.delay,
       is_restored: run.restored.has(index + 1),
       pass: if is_cutting { passes } else { none },
       reason,

@@ -3,7 +3,14 @@ import ./cleaning { Reading }
 import ./scale { Ticket }
 
 // A span, with what the scale and the sensor each made of it. `number` is its first ticket's.
-pub data WeighedSpan { from: Moment, to: Moment, number: Text, net_kg: Int, logged_kg: F64 = 0.0 }
+pub data WeighedSpan {
+  from: Moment,
+  to: Moment,
+  number: Text,
+  net_kg: Int,
+  logged_kg: F64 = 0.0,
+  seconds_lost: Int = 0,
+}
 
 // `runs` are the positions of its logs. Its spans are in time order.
 pub data Machine {
@@ -20,9 +27,12 @@ pub fn calibrate(names: [Text], tickets: Map<Text, Ticket>, readings: [Reading])
   var machines = machines_in(names, tickets)
   owners = owners_of(names.size, machines)
   for reading in readings {
+    edit machine = machines[owners[reading.run]]
     if reading.step.grain_kg() is some(kg) {
-      machines[owners[reading.run]].log(Moment.from_seconds(reading.step.second), kg)
+      machine.log(Moment.from_seconds(reading.step.second), kg)
     }
+
+    if reading.step.seconds_lost > 0 { machine.count_lost_before(reading) }
   }
 
   shared = shared_factor(machines, tickets.values().sum(ticket => ticket.net_kg))
@@ -80,7 +90,25 @@ fn Machine.log(edit self, time: Moment, kg: F64) {
   if @find_span(time) is some(at) { @spans[at].logged_kg += kg }
 }
 
+// A span's last grain reaches the sensor a delay after its end, so the seconds until then count
+// too, even if they're also in the next span.
+fn Machine.count_lost_before(edit self, reading: Reading) {
+  ends = Moment.from_seconds(reading.step.second)
+  (begins, delay) = (ends - reading.step.seconds_lost * 1s, reading.delay * 1s)
+  first = @spans.partition_point(span => span.to + delay <= begins)
+  for edit span in @spans[first..] {
+    if span.from >= ends { break }
+    span.seconds_lost += whole_seconds_in(max(span.from, begins), min(span.to + delay, ends))
+  }
+}
+
+// Counts those at or after `from`, and before `to`.
+fn whole_seconds_in(from: Moment, to: Moment) -> Int { (to.round_up(1s) - from.round_up(1s)) / 1s }
+
 fn WeighedSpan.is_empty(self) -> Bool { @logged_kg == 0.0 }
+
+// The grain of a lost second was weighed but not logged, which raises the factor. Up to 2% may be.
+fn WeighedSpan.is_broken(self) -> Bool { @seconds_lost * 1s * 50 > @to - @from }
 
 // For a machine with spans. It goes by net weights, since a sensor weighs the grain wet.
 fn Machine.own_factor(self) -> F64? {
@@ -103,7 +131,7 @@ fn shared_factor(machines: [Machine], net_kg: Int) -> F64? {
 }
 
 // Each holds what the manager needs to find the fault: a ticket's number, or a machine's name.
-pub type Refusal = empty_span(Text) | bad_factor(Text)
+pub type Refusal = empty_span(Text) | broken_span(Text) | bad_factor(Text)
 
 // Flows such as 24.1 don't add up exactly in floats, which mustn't tip a factor of just 0.5 or 2
 // out.
@@ -116,10 +144,14 @@ fn is_plausible(factor: F64) -> Bool { 0.5 - float_error <= factor <= 2.0 + floa
 pub fn corrections(machines: [Machine]) -> Map<Int, F64> {
   spec has_span = machines.any(machine => not machine.spans.is_empty())
   spec has_empty_span = machines.any(machine => machine.spans.any(span => span.logged_kg == 0.0))
+  spec has_broken_span = machines.any(
+    machine => machine.spans.any(span => span.seconds_lost * 1s * 50 > span.to - span.from)
+  )
   spec has_bad_factor = machines.any(
     machine => machine.factor is some(factor) and not (0.5 - 1.0e-10 <= factor <= 2.0 + 1.0e-10)
   )
-  claim fails == (has_empty_span or (has_span and has_bad_factor))
+  claim fails == (has_empty_span or has_broken_span or (has_span and has_bad_factor))
+  claim (fails Refusal.broken_span(_)) == (has_broken_span and not has_empty_span)
   claim if not has_span { succeeds and result.is_empty() }
 
   var factors = Map<Int, F64>()
@@ -127,6 +159,12 @@ pub fn corrections(machines: [Machine]) -> Map<Int, F64> {
   for machine in machines {
     if machine.spans.first_where(span => span.is_empty()) is some(empty) {
       fail Refusal.empty_span(empty.number)
+    }
+  }
+
+  for machine in machines {
+    if machine.spans.first_where(span => span.is_broken()) is some(broken) {
+      fail Refusal.broken_span(broken.number)
     }
   }
 

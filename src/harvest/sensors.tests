@@ -8,12 +8,17 @@ const spellings: List<Text> = ["red", "Red", " RED ", "green", "GREEN", "blue", 
 const machine_of = [0, 0, 0, 1, 1, 2, 3]
 
 // A log's or a span's machine is a position in `spellings`.
-data Harvest { logs: List<Int>, readings: List<Reading>, tickets: Map<Text, Ticket> }
+data Harvest {
+  logs: List<Int>,
+  runs: List<Run>,
+  readings: List<Reading>,
+  tickets: Map<Text, Ticket>,
+}
 
 fn at_half_second(halves: Int) -> Moment { Moment.from_ms(1_785_000_000_000 + 500 * halves) }
 
-// Logs come in any order, with gaps and bare ground. Spans come in any order too, and may be
-// shared, meet end to end, cross from one log to the next, or miss them all.
+// Logs come in any order, with gaps, silences, bare ground and any delay. Spans come in any order
+// too, and may be shared, meet end to end, cross from one log to the next, or miss them all.
 fn any_harvest(edit rng: random.Rng) -> Harvest {
   var logs = List<Int>(), runs = List<Run>(), starts: List<Int> = [0, 61, 122, 183]
   rng.shuffle(edit starts)
@@ -25,7 +30,14 @@ fn any_harvest(edit rng: random.Rng) -> Harvest {
     }
 
     logs.push(rng.below(6))
-    runs.push(Run { ..combine.run(), samples: combine.samples().filter(_ => rng.below(9) > 0) })
+    var run = Run { ..combine.run(), samples: combine.samples().filter(_ => rng.below(9) > 0) }
+    for _ in 0..rng.below(3) {
+      gap = rng.below(run.samples.size - 12)
+      run.samples.remove_range(gap, gap + rng.below(12))
+    }
+
+    if rng.below(2) == 0 { run.delay = rng.below(61) }
+    runs.push(run)
   }
 
   var cuts = List.filled_by(6, at => 80 * at + rng.below(80)), tickets = Map<Text, Ticket>()
@@ -47,7 +59,7 @@ fn any_harvest(edit rng: random.Rng) -> Harvest {
     }
   }
 
-  Harvest { logs, readings: cleaning.clean(runs, drive.field(), Filters {}), tickets }
+  Harvest { logs, runs, readings: cleaning.clean(runs, drive.field(), Filters {}), tickets }
 }
 
 // What follows is a slow model, from the ticket's words.
@@ -66,6 +78,22 @@ fn Harvest.logged(self, id: Int, from: Moment, to: Moment) -> F64 {
 }
 
 fn Harvest.all_logged(self, id: Int) -> F64 { @logged(id, at_half_second(0), at_half_second(1000)) }
+
+fn Harvest.lost(self, id: Int, from: Moment, to: Moment) -> Int {
+  var lost = 0
+  for at, run in @runs {
+    if machine_of[@logs[at]] != id { continue }
+    for halves in 0..1000 by 2 {
+      time = at_half_second(halves)
+      earlier = run.samples.last_where(row => row.time <= time) else continue
+      later = run.samples.first_where(row => row.time >= time) else continue
+      is_lost = later.time - earlier.time > 5s and earlier.flow_kg_s + later.flow_kg_s > 0.0
+      if is_lost and from <= time < to + run.delay * 1s { lost += 1 }
+    }
+  }
+
+  lost
+}
 
 // Each span's times, its net weight and its logged grain.
 fn Harvest.spans(self, id: Int) -> List<(Moment, Moment, Int, F64)> {
@@ -114,6 +142,7 @@ test "the machines, their spans and their factors agree with a slow model" (seed
     expect machine.logged_kg == harvest.all_logged(id)
     expect machine.spans.map(span => (span.from, span.to, span.net_kg, span.logged_kg))
       == harvest.spans(id)
+    expect machine.spans.all(span => span.seconds_lost == harvest.lost(id, span.from, span.to))
     expect is_near(machine.factor, harvest.factor(id))
 
     // No grain is weighed twice.
@@ -144,5 +173,22 @@ test "a factor of just 0.5 or 2 is allowed, whatever the flows' decimals" {
     expect corrections(machines).size == 1
   } else {
     expect corrections(machines) fails Refusal.bad_factor("red")
+  }
+}
+
+test "a span of thousands of years is broken just if a silence takes over 2% of it" {
+  year = 365 * 24 * 3600s
+  (years_after, is_broken) = each((40, false), (41, true), (7000, true))
+  var run = one_pass(4.0, 0, 1.0).run()
+  silent = run.samples[59].time
+  run.samples[60].time = silent + 7500 * year
+  span = Span { machine: "red", from: silent - 2000 * year, to: silent + years_after * year }
+  var tickets = Map<Text, Ticket>()
+  tickets["A1"] = Ticket { net_kg: 800, moisture_percent: 14, span }
+  machines = calibrate(["red"], tickets, cleaning.unjudged([run], drive.field()))
+  if is_broken {
+    expect corrections(machines) fails Refusal.broken_span("A1")
+  } else {
+    expect corrections(machines).size == 1
   }
 }

@@ -22,9 +22,10 @@ pub data Step {
   second: Int,
   from: Pose?,  // none at the start of the log, and after a break in the track
   to: Pose,
-  seconds: Int,       // 1 if there's no `from`
-  turn_degrees: F64,  // between the way in and the way out
-  flow_kg_s: F64?,    // shifted for the delay, and none in a silence or after the log's end
+  seconds: Int,           // 1 if there's no `from`
+  turn_degrees: F64,      // between the way in and the way out
+  flow_kg_s: F64?,        // shifted for the delay, and none in a silence or after the log's end
+  seconds_lost: Int = 0,  // just before `second`, in which nobody knows what flowed
 }
 
 pub fn Step.metres(self) -> F64 {
@@ -60,6 +61,7 @@ pub fn follow(samples: [Sample], plane: Plane, delay: DelaySeconds) -> List<Step
       seconds: 1,
       turn_degrees: 0.0,
       flow_kg_s: flow_at(samples[at..], sample.second() + delay),
+      seconds_lost: if at > 0 { seconds_lost_between(samples[at - 1], sample) } else { 0 },
     })
   }
 
@@ -82,6 +84,17 @@ fn flow_at(samples: [Sample], second: Int) -> F64? {
   next = try samples.get(at)
   if next.second() > second and is_silence(samples[at - 1].second(), next.second()) { return none }
   next.flow_kg_s
+}
+
+// A logger may sleep while the combine waits, so a silence with no flow on either side loses
+// nothing.
+fn seconds_lost_between(earlier: Sample, later: Sample) -> Int {
+  if earlier.flow_kg_s == 0.0 and later.flow_kg_s == 0.0 { return 0 }
+  if is_silence(earlier.second(), later.second()) {
+    later.second() - earlier.second() - 1
+  } else {
+    0
+  }
 }
 
 // The seconds are those of two neighbouring rows.
