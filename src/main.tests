@@ -1151,6 +1151,39 @@ test "a broken span is named by its first ticket, after an empty span and before
   })
 }
 
+// Adds columns to a file. `cells_in` is given each row's number, from 1.
+fn with_columns(file: Str, names: Str, cells_in: fn(Int) -> Text) -> Text {
+  var wider = ""
+  for row, line in file.lines() {
+    wider.add("{line},{if row == 0 { names } else { cells_in(row) }}\n")
+  }
+
+  wider
+}
+
+fn is_refused_as_copy(reply: Reply, machine: Str) -> Bool {
+  reply.status() == 409
+    and reply.text_at("error") == "log_exists"
+    and reply.text_at("message").contains("\"{machine}\"")
+}
+
+test "a file that's in the batch isn't taken again for another machine" with scenarios {
+  with_server(() => {
+    crew = start_farm("ann")
+    (batch, reds) = (crew.two_lanes([], [2040]), lane_file(5.0, steady(51, 20.0)))
+    expect is_refused_as_copy(crew.send(batch, "red%201", reds, delay_s: 12), "red")
+    expect is_refused_as_copy(
+      crew.send(batch, "blue", with_columns(reds, "note", _ => "dry")),
+      "red",
+    )
+    expect crew.shares(batch) == "927, 1113"
+
+    expect crew.send(crew.open_batch(), "red", reds).status() == 201
+    expect crew.manager.delete(crew.log_at(batch, 0)).status() == 204
+    expect crew.send(batch, "red%201", reds, delay_s: 12).status() == 201
+  })
+}
+
 test "an operator isn't shown the shares" with scenarios {
   with_server(() => {
     crew = start_farm("ann")
