@@ -7,8 +7,10 @@ import server/request_search
 import server/scenarios { Reply, TestClient, anonymous, as_user, kill, power_loss, start, wait }
 import ./harvest/cleaning
 import ./harvest/drive { Combine, Row, lane, one_pass, straight_on }
+import ./harvest/ground
 import ./harvest/log_file
 import ./harvest/plane { Point }
+import ./harvest/track
 
 fn with_server(scenario: fn()) { scenarios.run(main, scenario) }
 
@@ -1184,6 +1186,80 @@ test "a file that's in the batch isn't taken again for another machine" with sce
   })
 }
 
+// One of a few short logs, which differ in one number or one row, as some machine's logger might
+// write it.
+data Written {
+  difference: Difference,
+  row: ShortRow,
+  milliseconds: Milliseconds,
+  is_reordered: Bool,
+  width_m: ground.WidthM,
+  delay_s: track.DelaySeconds,
+}
+
+type Difference = nothing | second | latitude | longitude | flow | missing_row
+type ShortRow = Int where 0 <= it <= 2
+type Milliseconds = Int where 0 <= it <= 999
+
+// Each row's second, latitude, longitude and flow.
+fn Written.rows(self) -> List<(Int, F64, F64, F64)> {
+  var rows = List.filled_by(3, at => (2 * at, 52.0, 1.0, 20.0))
+  match @difference {
+    :nothing => {}
+    :second => rows[@row].0 += 1
+    :latitude => rows[@row].1 = 52.0000001
+    :longitude => rows[@row].2 = 1.0000001
+    :flow => rows[@row].3 = 20.001
+    :missing_row => _ = rows.remove(@row)
+  }
+
+  rows
+}
+
+fn Written.file(self) -> Text {
+  var file = if @is_reordered {
+    "flow_kg_s,note,longitude,latitude,time\r\n"
+  } else {
+    "time,latitude,longitude,flow_kg_s\n"
+  }
+
+  for (second, latitude, longitude, flow) in @rows() {
+    clock = "00:0{second}.{@milliseconds.zero_pad(3)}"
+    file.add(
+      if @is_reordered {
+        "{flow.to_fixed(5)},dry,{longitude},{latitude},2026-08-01T12:{clock}+02:00\r\n"
+      } else {
+        "2026-08-01T10:{clock}Z,{latitude},{longitude},{flow}\n"
+      }
+    )
+  }
+
+  file
+}
+
+test "however they're written and labelled, a batch takes the same rows just once" (
+  uploads: [Written; 12],
+) with scenarios {
+  with_server(() => {
+    crew = start_farm("ann")
+    batch = crew.open_batch()
+    var taken = List<(Text, Written)>()
+    for at, written in uploads {
+      query = "machine=m{at}&width_m={written.width_m}&delay_s={written.delay_s}"
+      reply = crew.operator.post("{batch}/logs?{query}", written.file(), :text)
+      if taken.first_where(((_, earlier)) => earlier.rows() == written.rows())
+          is some((machine, _)) {
+        expect is_refused_as_copy(reply, machine)
+      } else {
+        expect reply.status() == 201
+        taken.push(("m{at}", written))
+      }
+    }
+
+    expect crew.operator.get("{batch}/logs").int_at("items.size") == taken.size
+  })
+}
+
 test "an operator isn't shown the shares" with scenarios {
   with_server(() => {
     crew = start_farm("ann")
@@ -1280,8 +1356,9 @@ test "of two uploads of one log at the same moment, one is kept" with scenarios 
   with_server(() => {
     crew = start_farm("ann")
     (batch, people) = (crew.open_batch(), [crew.manager, crew.operator])
+    machines = ["red", each("red", "green")]
     statuses = simulate(only: [], () => tasks.map_index(2, at => {
-      upload(people[at], batch, "red", one_pass(4.0, 0, 1.0)).status()
+      upload(people[at], batch, machines[at], one_pass(4.0, 0, 1.0)).status()
     }))
 
     expect statuses.sorted() == [201, 409]
