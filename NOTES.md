@@ -33,6 +33,10 @@
 - An upload with any query name but `machine`, `width_m` and `delay_s` gets 400 `unknown_name`, which names
   the first such, and stores nothing.
 - A machine can't have two logs in one batch that span the same second.
+- A log whose rows have exactly the seconds, positions and flows of one in its batch gets 409 `log_exists`, with
+  the first such log's machine in the message. Its own machine, width, delay and other columns make no
+  difference, and nor does how its numbers and times are written. That comes before any other 409. Copies that
+  are already stored stay, and each can be corrected or removed.
 - Each log stands alone. So a logger that starts a new file in mid-pass loses the delay's worth of grain
   from `logged_kg`, one step of area, and the readings around the join.
 - A header is 1 to 20 m wide, and a delay is 0 to 60 whole seconds. The flow in a log's first seconds,

@@ -79,6 +79,13 @@ fn LogEntry.clashes_with(self, other: LogEntry) -> Bool {
     and other.starts.seconds() <= @ends.seconds()
 }
 
+// This spares reading the samples of a log that can't be a copy.
+pub fn LogEntry.may_be_copy_of(self, other: LogEntry) -> Bool {
+  @readings == other.readings
+    and @starts.seconds() == other.starts.seconds()
+    and @ends.seconds() == other.ends.seconds()
+}
+
 // Tickets with the same two instants share one span, so those don't clash.
 pub fn spans_clash(one: Ticket, other: Ticket) -> Bool {
   (some(a), some(b)) = (one.span, other.span) else return false

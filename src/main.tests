@@ -148,7 +148,8 @@ test "an operator uploads a log once, and can take back only their own" with sce
     expect upload(crew.operator, batch, "Red", one_pass(12.0, 60, 1.0)).text_at("error")
       == "log_exists"
     expect upload(crew.operator, batch, "red", one_pass(12.0, 61, 1.0)).int_at("readings") == 61
-    green = "{batch}/logs/{upload(crew.manager, batch, "green", pass).text_at("id")}"
+    green =
+      "{batch}/logs/{upload(crew.manager, batch, "green", one_pass(20.0, 0, 1.0)).text_at("id")}"
 
     bad = crew.operator.post("{batch}/logs?machine=blue&width_m=8", "{pass.csv()}x,1,1,1\n", :text)
     expect bad.status() == 400 and bad.text_at("message").contains("line 63")

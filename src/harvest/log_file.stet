@@ -17,6 +17,13 @@ Sample is csv.Csv
 
 pub fn Sample.second(self) -> Int { @time.seconds() }
 
+// Whether two logs have the same seconds, positions and flows, however their files were written.
+pub fn is_copy(samples: [Sample], of: [Sample]) -> Bool {
+  samples.map(sample => sample.measured()) == of.map(sample => sample.measured())
+}
+
+fn Sample.measured(self) -> (Int, F64, F64, F64) { (@second(), @latitude, @longitude, @flow_kg_s) }
+
 // Returns at least one sample, and each is in a later second than the one before. A file with any
 // bad row is refused whole, so that no reading is dropped without a word.
 pub fn parse(bytes: [u8]) -> List<Sample> {

@@ -12,7 +12,7 @@ import /src/batch { LogEntry }
 import /src/farm { Name }
 import /src/harvest/cleaning
 import /src/harvest/ground { WidthM }
-import /src/harvest/log_file
+import /src/harvest/log_file { Sample }
 import /src/harvest/plane { Plane }
 import /src/harvest/scale { Ticket }
 import /src/harvest/shares
@@ -20,11 +20,14 @@ import /src/harvest/track { DelaySeconds }
 import /src/preview
 import /src/state { database, State }
 import ./batches
+import ./refusals
 import ./review { StoredSamples }
 
 pub fn add_routes(edit router: http.Router<Text>) {
   router.with(http.Options { max_body: 20 << 20, cpu: 5s }, group => {
-    group.write("POST /farms/:farm/batches/:batch/logs", upload)
+    group.with_errors(refusals.with_values_filled_in, quoting => {
+      quoting.write("POST /farms/:farm/batches/:batch/logs", upload)
+    })
   })
 
   router.with(review.heavy, group => { group.read("GET /farms/:farm/batches/:batch/logs", list) })
@@ -109,10 +112,25 @@ fn upload(
       readings: samples.size,
     }
 
+    check_not_copy(state, viewer, batch, entry, samples)
     _ = batches.revise(edit state, viewer, batch, inputs => inputs.add_log(id, entry))
     state.samples.insert((farm, batch, id), Private(farm, samples))
     Created(reply(id, entry)).respond()
   })
+}
+
+// A copy would be paid for again, whatever machine it's put down to.
+fn check_not_copy(state: State, viewer: Viewer, batch: Str, entry: LogEntry, samples: [Sample]) {
+  for log, other in batches.find(state, viewer, batch).inputs.logs {
+    if not entry.may_be_copy_of(other) { continue }
+    stored = state.samples.get((viewer.farm(), batch, log)) else panic("a log has its samples")
+    if log_file.is_copy(samples, viewer.open(stored)) {
+      refusal = error.conflict("The batch already has that log.", code: "log_exists")
+      fail error.with_sentence(refusal, `The batch already has that log, from "{machine}".`, [
+        ("machine", other.machine),
+      ])
+    }
+  }
 }
 
 pub data ListedLog is Json {

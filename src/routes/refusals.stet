@@ -1,4 +1,4 @@
-// Refusals that quote what a manager typed.
+// Refusals that quote what someone typed.
 import error
 import json
 import server/http { Request, Response }
