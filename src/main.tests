@@ -1261,6 +1261,21 @@ test "however they're written and labelled, a batch takes the same rows just onc
   })
 }
 
+test "a log with ditto marks is refused, and other quoted notes are read" with scenarios {
+  with_server(() => {
+    crew = start_farm("ann")
+    (batch, file) = (crew.open_batch(), lane_file(5.0, steady(51, 20.0)))
+    dittos = with_columns(file, "note", row => if row is 11 | 31 { `"` } else { "" })
+    refused = crew.send(batch, "red", dittos)
+    expect refused.status() == 400 and refused.text_at("message").contains("line 12 ")
+    expect crew.operator.get("{batch}/logs").int_at("items.size") == 0
+
+    quoted = with_columns(file, "note", row => if row is 11 | 31 { `"wet, laid"` } else { "" })
+    taken = crew.send(batch, "red", quoted)
+    expect taken.status() == 201 and taken.int_at("readings") == 51
+  })
+}
+
 test "an operator isn't shown the shares" with scenarios {
   with_server(() => {
     crew = start_farm("ann")
