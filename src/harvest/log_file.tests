@@ -56,6 +56,44 @@ test "however a clock wanders, each row is in the second that it was meant for" 
   expect parse(text).map(sample => sample.second()) == meant
 }
 
+// What someone might type in a column of notes.
+table Note | cell: Str     | is_whole: Bool {
+  empty    | ""            | true
+  plain    | "wet"         | true
+  comma    | `"wet, laid"` | true
+  inches   | `"5"" high"`  | true
+  nothing  | `""`          | true
+  ditto    | `"`           | false
+  opened   | `"wet`        | false
+  escaped  | `"5""`        | false
+  closed   | `laid"`       | false
+}
+
+data Line { note: Note, is_after_blank: Bool, ends_in_crlf: Bool }
+
+test "every row of a log becomes a reading, or the first line with a stray quote is named" (
+  lines: [Line; 5],
+  are_notes_first: Bool,
+  has_last_ending: Bool,
+) {
+  var text = "", number = 0, first_stray: Int? = none
+  for at, line in lines {
+    ending = if line.ends_in_crlf { "\r\n" } else { "\n" }
+    if line.is_after_blank { text.add(ending) }
+    number += if line.is_after_blank { 2 } else { 1 }
+    cells = if at == 0 { header.trim() } else { "{Moment.from_seconds(at)},52,1,8" }
+    text.add(if are_notes_first { "{line.note.cell},{cells}" } else { "{cells},{line.note.cell}" })
+    if at < 4 or has_last_ending { text.add(ending) }
+    if first_stray is none and not line.note.is_whole { first_stray = number }
+  }
+
+  if first_stray is some(stray) {
+    expect "{why_refused(text)} ".contains("line {stray} ")
+  } else {
+    expect parse(text).map(sample => sample.second()) == [1, 2, 3, 4]
+  }
+}
+
 expect why_refused(header) == "the log has no readings"
 expect why_refused("time,latitude,longitude\n2026-08-01T10:00:00Z,52,1\n").contains("flow_kg_s")
 expect parse([0xff, 0xfe]) fails error.Error { status: 400, .. }
