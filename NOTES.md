@@ -20,12 +20,15 @@
 9. When the logs have shares, they add up to exactly the tickets' net weight, and none is negative.
 10. Filters and restored readings never change a log's share.
 11. If a log's rows are never over 5 s apart, only readings whose grain arrives after its last row lack a flow.
+12. Every row of a log that's taken becomes a reading.
 
 ## Other rules
 - A field has one batch for each season. ASCII capitals, and spaces around its name, make no difference.
   A field can't be removed while it has a batch, and its origin can't be moved.
 - A log with any bad row is refused whole, with the line. Each row has to be in a later second than
   the one before, with a flow of 0 to 1,000 kg/s.
+- A log in which a cell runs over the end of a line gets 400, with the line on which that cell starts. That goes
+  for the header and for ignored columns too. A line ends in LF or CR LF, and a blank one isn't a row.
 - The first row's second is the one that its time is in. Each later row's is that one plus the time since the
   first row, to the nearest second, with a half going up. The delay and the readings' times go by these
   seconds, and a log's `ends` is its `starts` plus those that it spans. A log keeps the seconds that it was

@@ -41,8 +41,14 @@ pub fn parse(bytes: [u8]) -> List<Sample> {
 }
 
 fn read_rows(text: Str) -> List<Sample> {
-  var rows = csv.named_reader(text, ',', max_cells: 1000), samples = List<Sample>()
-  while rows.next() {
+  var rows =
+    csv.named_line_reader_with(csv.Options { max_row_bytes: text.size + 1, max_cells: 1000 })
+  var samples = List<Sample>(), rest = text
+  while not rest.is_empty() {
+    end = rest.find('\n').map(at => at + 1) else rest.size
+    is_row = read_line(edit rows, rest[..end])
+    rest = rest[end..]
+    if not is_row { continue }
     if samples.size == max_readings {
       fail error.bad_request("a log has at most {max_readings} readings")
     }
@@ -58,6 +64,18 @@ fn read_rows(text: Str) -> List<Sample> {
   }
 
   samples
+}
+
+// Returns false for the header or a blank line. CSV lets a quoted cell run over the end of its
+// line, but then two ditto marks would swallow the rows between them.
+fn read_line(edit rows: csv.LineReader, line: Str) -> Bool {
+  match rows.add_line(line) {
+    :row => true
+    :need_input if rows.is_mid_row() =>
+      fail error.bad_request("line {rows.line} has a quote that isn't closed on that line")
+    :need_input => false
+    :invalid(kind) => fail csv.ParseError { line: rows.error_line(), kind }
+  }
 }
 
 // A logger's clock wanders, so a row is put a whole number of seconds after the first. A half goes

@@ -94,6 +94,7 @@ test "every row of a log becomes a reading, or the first line with a stray quote
   }
 }
 
+expect why_refused("\u{feff}{header}2026-08-01T10:00:00Z,52,1,8") == "accepted"
 expect why_refused(header) == "the log has no readings"
 expect why_refused("time,latitude,longitude\n2026-08-01T10:00:00Z,52,1\n").contains("flow_kg_s")
 expect parse([0xff, 0xfe]) fails error.Error { status: 400, .. }
