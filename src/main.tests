@@ -1276,6 +1276,19 @@ test "a log with ditto marks is refused, and other quoted notes are read" with s
   })
 }
 
+test "a log may repeat a column that's ignored, but not one that's read" with scenarios {
+  with_server(() => {
+    crew = start_farm("ann")
+    (batch, file) = (crew.open_batch(), lane_file(5.0, steady(51, 20.0)))
+    units = with_columns(file, "speed,unit,moisture,unit", _ => "7.2,km/h,14,%")
+    expect crew.send(batch, "red", units).status() == 201
+    expect of_logs(crew.manager, batch, "logged_kg") == "1020"
+
+    refused = crew.send(crew.open_batch(), "red", with_columns(file, "flow_kg_s", _ => "24"))
+    expect refused.status() == 400 and refused.text_at("message").contains("flow_kg_s")
+  })
+}
+
 test "an operator isn't shown the shares" with scenarios {
   with_server(() => {
     crew = start_farm("ann")
