@@ -94,6 +94,39 @@ test "every row of a log becomes a reading, or the first line with a stray quote
   }
 }
 
+// A further column, which comes before the four or after them.
+data Extra { name: Column, is_padded: Bool, is_before: Bool }
+
+table Column | header: Str | is_read: Bool {
+  unit       | "unit"      | false
+  unnamed    | ""          | false
+  capital    | "Time"      | false
+  longer     | "time_zone" | false
+  time       | "time"      | true
+  latitude   | "latitude"  | true
+  longitude  | "longitude" | true
+  flow       | "flow_kg_s" | true
+}
+
+test "further columns make no difference, unless one repeats a column that's read" (
+  extras: [Extra; 3],
+) {
+  var names = "{header.trim()}", cells = "2026-08-01T10:00:00Z,52,1,8"
+  plain = parse("{names}\n{cells}")
+  for Extra { name, is_padded, is_before } in extras {
+    written = if is_padded { " {name.header}\t" } else { "{name.header}" }
+    names = if is_before { "{written},{names}" } else { "{names},{written}" }
+    cells = if is_before { "7,{cells}" } else { "{cells},7" }
+  }
+
+  (text, repeats) = ("{names}\n{cells}", extras.filter(extra => extra.name.is_read))
+  if repeats.is_empty() {
+    expect parse(text) == plain
+  } else {
+    expect repeats.any(extra => why_refused(text).starts_with("{extra.name.header}: "))
+  }
+}
+
 expect why_refused("\u{feff}{header}2026-08-01T10:00:00Z,52,1,8") == "accepted"
 expect why_refused(header) == "the log has no readings"
 expect why_refused("time,latitude,longitude\n2026-08-01T10:00:00Z,52,1\n").contains("flow_kg_s")
