@@ -29,6 +29,8 @@
   the one before, with a flow of 0 to 1,000 kg/s.
 - A log in which a cell runs over the end of a line gets 400, with the line on which that cell starts. That goes
   for the header and for ignored columns too. A line ends in LF or CR LF, and a blank one isn't a row.
+- A log that repeats `time`, `latitude`, `longitude` or `flow_kg_s` gets 400, which names the first of those that's
+  repeated. Spaces and tabs around a name make no difference, but capitals do. Other names may be repeated.
 - The first row's second is the one that its time is in. Each later row's is that one plus the time since the
   first row, to the nearest second, with a half going up. The delay and the readings' times go by these
   seconds, and a log's `ends` is its `starts` plus those that it spans. A log keeps the seconds that it was

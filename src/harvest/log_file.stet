@@ -41,14 +41,19 @@ pub fn parse(bytes: [u8]) -> List<Sample> {
 }
 
 fn read_rows(text: Str) -> List<Sample> {
-  var rows =
-    csv.named_line_reader_with(csv.Options { max_row_bytes: text.size + 1, max_cells: 1000 })
+  var rows = csv.named_line_reader_with(csv.Options {
+    header_rules: csv.HeaderRules { duplicate_names: :first },
+    max_row_bytes: text.size + 1,
+    max_cells: 1000,
+  })
+
   var samples = List<Sample>(), rest = text
   while not rest.is_empty() {
     end = rest.find('\n').map(at => at + 1) else rest.size
     is_row = read_line(edit rows, rest[..end])
     rest = rest[end..]
     if not is_row { continue }
+    if samples.is_empty() { check_names(rows.names) }
     if samples.size == max_readings {
       fail error.bad_request("a log has at most {max_readings} readings")
     }
@@ -75,6 +80,15 @@ fn read_line(edit rows: csv.LineReader, line: Str) -> Bool {
       fail error.bad_request("line {rows.line} has a quote that isn't closed on that line")
     :need_input => false
     :invalid(kind) => fail csv.ParseError { line: rows.error_line(), kind }
+  }
+}
+
+// Only the columns that are ignored may be repeated. Names are trimmed as `decode` trims them.
+fn check_names(names: [Text]) {
+  for column in csv.column_names<Sample>() {
+    if names.count(name => name.trim_chars(ascii_set(" \t")) == column) > 1 {
+      fail error.with_field(error.bad_request("the log has two columns with this name"), column)
+    }
   }
 }
 
