@@ -1,9 +1,7 @@
 # Notes
 
 ## Open questions about the spec
-- Should an operator see a log's `net_kg`? The ticket puts it in the list of logs, which operators read too.
-  But the shares add up to the tickets' weight and show the factors, which rule 5 keeps from them. So it's
-  left out of an operator's list, even while it would be null. They do get `logged_kg`.
+None.
 
 ## Rules that must always hold
 1. The cells of a grid add up to exactly what my trucks weighed, at the standard moisture, in whole
@@ -12,7 +10,8 @@
 3. No reading vanishes. Each one is used, or is discarded with a reason, and I can restore it.
 4. I accept what I previewed, and it stays that way until I reopen it.
 5. Only my farm's people see its data. Operators only supply logs, and a manager decides the rest.
-   An operator can't learn what my tickets say, including their spans and the factors.
+   An operator can't learn what my tickets say, including their spans and the factors, whether the batch is
+   open or accepted. So they get a log's `logged_kg`, and no `net_kg`, even while it would be null.
 6. Retyping a ticket's number with other capitals, or spaces around it, never adds a load.
 7. No logged grain is weighed in two different spans.
 8. Spans only move grain between cells. They never change the total, the harvested area or any reading's

@@ -1451,7 +1451,8 @@ test "whatever fails, what was acknowledged is kept, and a retry does nothing tw
 }
 
 // Returns the status and the body of each reply, as the operator reads all that they can, tries to
-// change the tickets, and supplies a log and takes it back.
+// change the tickets, and supplies a log and takes it back. If the batch is accepted, they try that
+// with a log that they supplied before.
 fn Crew.seen_by_operator(self, batch: Str) -> List<Text> {
   of_farm = ["people", "fields", "batches"].map(name => "{@farm}/{name}")
   of_batch = ["logs", "tickets", "preview", "readings", "grid"].map(name => "{batch}/{name}")
@@ -1464,8 +1465,15 @@ fn Crew.seen_by_operator(self, batch: Str) -> List<Text> {
   }
 
   replies.push(@operator.post("{batch}/accept", `{"revision":4}`))
+  replies.push(@operator.post("{batch}/reopen", ""))
   uploaded = upload(@operator, batch, "blue", one_pass(40.0, 0, 1.0))
-  log = uploaded.text_at("id")
+  is_accepted = @operator.get(batch).json_at("is_accepted") == "true"
+  log = if is_accepted {
+    @operator.get("{batch}/logs").text_at("items.0.id")
+  } else {
+    uploaded.text_at("id")
+  }
+
   replies.extend([uploaded, @operator.delete("{batch}/logs/{log}")])
   replies.map(reply => "{reply.status()} {reply.body.replace(log, "LOG")}")
 }
@@ -1503,6 +1511,35 @@ test "an operator can't tell what the spans are, or whether they're sound" with 
       crew.enter(batch, "A2", load)
       expect crew.seen_by_operator(batch) == before
     }
+  })
+}
+
+test "an operator can't tell what tickets a batch was accepted with" with scenarios {
+  with_server(() => {
+    crew = start_farm("ann")
+    (batch, manager) = (crew.harvest(), crew.manager)
+    expect manager.post("{batch}/accept", approval(manager, batch)).status() == 200
+    before = crew.seen_by_operator(batch)
+    var totals: List<Int> = [manager.get("{batch}/grid").int_at("total_kg")]
+
+    // A weight and a moisture change, a load is added and given a span, and the first is removed.
+    for step in 0..5 {
+      expect manager.post("{batch}/reopen", "").status() == 200
+      _ = match step {
+        0 => weigh(manager, batch, "ann-1", 100, 20)
+        1 => weigh(manager, batch, "ann-1", 100, 12)
+        2 => weigh(manager, batch, "A2", 25_000, 14)
+        3 => weigh_alone(manager, batch, "A2", crew.reds_load())
+        else => manager.delete("{batch}/tickets/ann-1")
+      }
+
+      expect manager.post("{batch}/accept", approval(manager, batch)).status() == 200
+      expect crew.seen_by_operator(batch) == before
+      totals.push(manager.get("{batch}/grid").int_at("total_kg"))
+    }
+
+    // The manager saw each of those changes.
+    expect Set.of(totals).size == 6
   })
 }
 

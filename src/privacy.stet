@@ -1,8 +1,12 @@
 // Proves that reading a batch, its logs or its tickets tells nobody but a manager anything about
-// the tickets. Nothing calls this code. The other routes are tested in main.tests.
+// the tickets, whether it's open or accepted. Nothing calls this code. The other routes are tested
+// in main.tests.
 import error
 import server/http { SignedIn }
+import server/private_rows { Private }
 import ./access { Viewer }
+import ./batch { Batch, Inputs }
+import ./harvest/grid { Grid }
 import ./harvest/scale { Ticket }
 import ./routes/batches { BatchReply }
 import ./routes/logs { Logs }
@@ -25,6 +29,28 @@ fn outcome_of(state: State, caller: SignedIn<Text>, get: Get) -> Outcome {
   reply_to(state, caller, get) catch refusal { :refused(refusal) }
 }
 
+// An accepted batch is reopened, and accepted again.
+fn with_tickets(found: Batch, tickets: Map<Text, Ticket>) -> Batch {
+  claim succeeds
+    and result.is_accepted == found.is_accepted
+    and identical(result.inputs.tickets, tickets)
+
+  var changed = copy found
+  if found.is_accepted { changed.reopen() }
+  changed.revise(Inputs { ..found.inputs, tickets })
+  if found.is_accepted { changed.accept(changed.revision) }
+  changed
+}
+
+// Gives a batch any other tickets, and if it's accepted, any other grid.
+fn reweigh(edit state: State, weigher: Viewer, id: Str, tickets: Map<Text, Ticket>, other: Grid) {
+  changed = with_tickets(batches.find(state, weigher, id), tickets)
+  batches.save(edit state, weigher, id, changed)
+  if changed.is_accepted {
+    state.grids.put(weigher.key(id), Private(weigher.farm(), other))
+  }
+}
+
 // Whatever `weigher` does to a batch's tickets, a caller who doesn't manage that farm gets the same
 // reply or the same refusal as before.
 pub fn tickets_change_no_reply(
@@ -34,6 +60,7 @@ pub fn tickets_change_no_reply(
   weigher: Viewer,
   batch: Str,
   other_tickets: Map<Text, Ticket>,
+  other_grid: Grid,
 ) -> ProofOnly<Bool> fails nothing {
   claim result
 
@@ -41,12 +68,7 @@ pub fn tickets_change_no_reply(
   if farm.people.get(caller.id) is some(:manager) { return proof_only(true) }
 
   before = outcome_of(state, caller, get)
-  _ = batches.revise(edit state, weigher, batch, inputs => {
-    inputs.tickets = other_tickets
-  }) catch _ {
-    return proof_only(true)
-  }
-
+  reweigh(edit state, weigher, batch, other_tickets, other_grid) catch _ { return proof_only(true) }
   after = outcome_of(state, caller, get)
   prove if get.route is :batch { identical(before, after) }
   proof_only(identical(before, after))
@@ -65,6 +87,7 @@ pub fn tickets_change_no_list_of_logs(
   weigher: Viewer,
   batch: Str,
   other_tickets: Map<Text, Ticket>,
+  other_grid: Grid,
 ) -> ProofOnly<Bool> fails nothing {
   claim result
 
@@ -72,12 +95,7 @@ pub fn tickets_change_no_list_of_logs(
   if farm.people.get(caller.id) is some(:manager) { return proof_only(true) }
 
   before = list_of_logs(state, caller, listed_farm, listed_batch)
-  _ = batches.revise(edit state, weigher, batch, inputs => {
-    inputs.tickets = other_tickets
-  }) catch _ {
-    return proof_only(true)
-  }
-
+  reweigh(edit state, weigher, batch, other_tickets, other_grid) catch _ { return proof_only(true) }
   after = list_of_logs(state, caller, listed_farm, listed_batch)
   proof_only(identical(before, after))
 }
