@@ -1,7 +1,10 @@
 # Notes
 
 ## Open questions about the spec
-None.
+- Should the 15 m limit on a step grow with the time between rows? A logger that writes every 5 s passes it
+  at over 3 m/s, which the filters allow. Each reading is then a `track_break`, with no area and one second's
+  grain. At 3.2 m/s, the ticket's long lane logs 2,360 kg and not 11,720. The ticket doesn't name that limit,
+  so it stays, and README.md warns of it.
 
 ## Rules that must always hold
 1. The cells of a grid add up to exactly what my trucks weighed, at the standard moisture, in whole
