@@ -6,11 +6,11 @@ import server/access_test { Customer }
 import server/request_search
 import server/scenarios { Reply, TestClient, anonymous, as_user, kill, power_loss, start, wait }
 import ./harvest/cleaning
-import ./harvest/drive { Combine, Row, lane, one_pass, straight_on }
+import ./harvest/drive { Combine, one_pass }
 import ./harvest/ground
 import ./harvest/log_file
-import ./harvest/plane { Point }
 import ./harvest/track
+import ./scenes/tracks { Row, Track, lane }
 
 fn with_server(scenario: fn()) { scenarios.run(main, scenario) }
 
@@ -166,7 +166,7 @@ test "an operator uploads a log once, and can take back only their own" with sce
 }
 
 fn Crew.upload_lane(self, batch: Str, query: Str) -> Reply {
-  @operator.post("{batch}/logs?{query}", drive.csv_of_rows(lane()), :text)
+  @operator.post("{batch}/logs?{query}", lane(4.0, 16.0).csv(), :text)
 }
 
 test "an upload with a misspelled delay is refused" with scenarios {
@@ -606,10 +606,10 @@ test "correcting a log's width changes its ground, its yield and its overlaps" w
 }
 
 // Returns the path of a new batch, which has this log and a ticket for 800 kg.
-fn Crew.batch_of(self, rows: [Row]) -> Text {
+fn Crew.batch_of(self, driven: Track) -> Text {
   batch = @open_batch()
   path = "{batch}/logs?machine=red&width_m=8&delay_s=0"
-  expect @operator.post(path, drive.csv_of_rows(rows), :text).status() == 201
+  expect @operator.post(path, driven.csv(), :text).status() == 201
   expect weigh(@manager, batch, "A1", 800, 14).status() == 200
   batch
 }
@@ -650,13 +650,13 @@ test "the delay is 12 s unless it's given" with scenarios {
 test "a road isn't harvested, though the sensor idles on it" with scenarios {
   with_server(() => {
     crew = start_farm("ann")
-    batch = crew.batch_of(straight_on(lane(), 50, 6.0, 0.2))
+    batch = crew.batch_of(lane(4.0, 16.0).straight_on(50, 6.0, 0.2))
     preview = crew.manager.get("{batch}/preview")
     expect (preview.int_at("kept"), discarded_by(preview, :too_fast)) == (47, 48)
     expect crew.area_m2(batch) == 800
     expect crew.try_grid(batch, "area_m2") == List.filled(10, 80)
     expect crew.try_grid(batch, "kg") == List.filled(10, 80)
-    expect crew.area_m2(crew.batch_of(straight_on(lane(), 20, 2.0, 0.2))) == 800
+    expect crew.area_m2(crew.batch_of(lane(4.0, 16.0).straight_on(20, 2.0, 0.2))) == 800
   })
 }
 
@@ -664,22 +664,23 @@ test "discarded ground counts from a tenth of the median yield, or if it's resto
     with scenarios {
   with_server(() => {
     crew = start_farm("ann")
-    expect crew.area_m2(crew.batch_of(straight_on(lane(), 50, 6.0, 5.0))) == 3200
-    poor = crew.batch_of(straight_on(lane(), 50, 6.0, 4.6))
+    expect crew.area_m2(crew.batch_of(lane(4.0, 16.0).straight_on(50, 6.0, 5.0))) == 3200
+    poor = crew.batch_of(lane(4.0, 16.0).straight_on(50, 6.0, 4.6))
     expect crew.area_m2(poor) == 800
     crew.restore(poor, from_to(52, 101))
     expect crew.area_m2(poor) == 3200
   })
 }
 
-// The lane, a half circle with this flow, and a lane back.
-fn there_and_back(flow_on_bend: log_file.Flow) -> List<Row> {
-  bend: List<Row> = List.filled_by(16, at => {
-    angle = pi * F64(at + 1) / 16.0
-    (14.0 - 10.0 * angle.cos(), 100.0 + 10.0 * angle.sin(), flow_on_bend)
-  })
+// A lane, a half circle with this flow, and a lane back.
+fn there_and_back(flow_on_bend: log_file.Flow) -> Track {
+  var driven = lane(4.0, 16.0)
+  for step in 1..=16 {
+    angle = pi * F64(step) / 16.0
+    driven.move_to(14.0 - 10.0 * angle.cos(), 100.0 + 10.0 * angle.sin(), flow_on_bend)
+  }
 
-  straight_on(lane() + bend, 50, -2.0, 16.0)
+  driven.straight_on(50, -2.0, 16.0)
 }
 
 test "a bend is harvested if it's in the crop" with scenarios {
@@ -694,34 +695,13 @@ test "a bend is harvested if it's in the crop" with scenarios {
   })
 }
 
-// A row of a lane: how many seconds along it is, and its flow.
-type LaneRow = (Int, log_file.Flow)
-
-fn steady(rows: Int, flow: log_file.Flow) -> List<LaneRow> {
-  List.filled_by(rows, second => (second, flow))
-}
-
-// Goes north at 2 m/s, from that minute past 10:00 on 2026-08-01. Positions have seven decimals, as
-// a logger's do.
-fn lane_file(east: F64, rows: [LaneRow], minute: Int = 0) -> Text {
-  var log = "time,latitude,longitude,flow_kg_s\n"
-  for (second, flow) in rows {
-    (latitude, longitude) = drive.field().degrees_of(Point { east, north: 2.0 * F64(second) })
-    time = "2026-08-01T10:{(minute + second / 60).zero_pad(2)}:{(second % 60).zero_pad(2)}Z"
-    log.add("{time},{latitude.to_fixed(7)},{longitude.to_fixed(7)},{flow}\n")
-  }
-
-  log
-}
-
 // The header is 10 m wide.
 fn Crew.send(self, batch: Str, machine: Str, file: Str, delay_s: Int = 0) -> Reply {
   @operator.post("{batch}/logs?machine={machine}&width_m=10&delay_s={delay_s}", file, :text)
 }
 
-// Uploads a lane of 100 m.
-fn Crew.cut_lane(self, batch: Str, machine: Str, east: F64, flow: log_file.Flow, minute: Int = 0) {
-  expect @send(batch, machine, lane_file(east, steady(51, flow), minute)).status() == 201
+fn Crew.cut_lane(self, batch: Str, machine: Str, driven: Track) {
+  expect @send(batch, machine, driven.csv()).status() == 201
 }
 
 fn Crew.enter(self, batch: Str, number: Str, load: Load) {
@@ -732,8 +712,8 @@ fn Crew.enter(self, batch: Str, number: Str, load: Load) {
 // are A1 and on, and the mixed ones follow. Returns the batch's path.
 fn Crew.two_lanes(self, alone: [Load], mixed_kg: [Int]) -> Text {
   batch = @open_batch()
-  @cut_lane(batch, "red", 5.0, 20.0)
-  @cut_lane(batch, "green", 15.0, 24.0)
+  @cut_lane(batch, "red", lane(5.0, 20.0))
+  @cut_lane(batch, "green", lane(15.0, 24.0))
   for at, load in alone { @enter(batch, "A{at + 1}", load) }
   for at, kg in mixed_kg {
     expect weigh(@manager, batch, "A{alone.size + at + 1}", kg, 14).status() == 200
@@ -827,14 +807,14 @@ test "a span runs across a machine's logs, and the rest share a factor" with sce
     crew = start_farm("ann")
     reds = Load { net_kg: 400, machine: "red", from: "10:00:41", to: "10:01:10" }
     across = crew.two_lanes([reds], [2660])
-    crew.cut_lane(across, "Red", 25.0, 20.0, minute: 1)
+    crew.cut_lane(across, "Red", lane(25.0, 20.0).a_minute_later())
     expect crew.factors(across) == "red 1, green 0.833"
     expect crew.manager.get("{across}/preview").int_at("machines.0.logged_kg") == 2040
     expect crew.span_weights(across, 0) == [(400, 400)]
     expect crew.try_grid(across, "kg") == List.filled(30, 102)
 
     three = crew.two_lanes([Load { ..the_check(), machine: "red" }], [2660])
-    crew.cut_lane(three, "blue", 25.0, 24.0)
+    crew.cut_lane(three, "blue", lane(25.0, 24.0))
     expect crew.factors(three) == "red 1, green 0.833, blue 0.833"
     expect crew.try_grid(three, "kg") == List.filled(30, 102)
   })
@@ -846,7 +826,7 @@ test "a span never stops a log from being uploaded, corrected or removed" with s
     (batch, manager) = (crew.open_batch(), crew.manager)
     crew.enter(batch, "A1", Load { ..the_check(), machine: "GREEN" })
     expect crew.factors(batch) == "GREEN null"
-    crew.cut_lane(batch, "green", 15.0, 24.0)
+    crew.cut_lane(batch, "green", lane(15.0, 24.0))
     expect crew.factors(batch) == "green 0.833"
 
     // The span's last five readings now have no flow.
@@ -922,8 +902,8 @@ test "a machine that logged no grain needs no factor, but a vanishing flow gets 
     crew = start_farm("ann")
     for flow in [0.0, 1.0e-320] {
       batch = crew.open_batch()
-      crew.cut_lane(batch, "red", 5.0, flow)
-      crew.cut_lane(batch, "green", 15.0, 24.0)
+      crew.cut_lane(batch, "red", lane(5.0, flow))
+      crew.cut_lane(batch, "green", lane(15.0, 24.0))
       crew.enter(batch, "A1", the_check())
       expect crew.factors(batch) == "red null, green 0.833"
       if flow == 0.0 {
@@ -953,7 +933,7 @@ test "each log lists the grain that it logged, counted and rounded as the previe
 
     // One has 25.5 kg. In the other, a reading spans three seconds, and the last has no flow.
     (half, gap) = (crew.open_batch(), crew.open_batch())
-    crew.cut_lane(half, "red", 5.0, 0.5)
+    crew.cut_lane(half, "red", lane(5.0, 0.5))
     _ = crew.upload_at(gap, ["00", "01", "04", "05"])
     for (alone, kg) in [(half, 26), (gap, 40)] {
       expect of_logs(crew.manager, alone, "logged_kg") == "{kg}"
@@ -1004,7 +984,7 @@ test "a log's share goes by its machine's factor" with scenarios {
     expect crew.shares(crew.two_lanes([the_check(), reds], [2401])) == "1501, 1500"
 
     three = crew.two_lanes([the_check()], [2150])
-    crew.cut_lane(three, "Red", 25.0, 10.0, minute: 1)
+    crew.cut_lane(three, "Red", lane(25.0, 10.0).a_minute_later())
     expect crew.shares(three) == "1020, 1020, 510"
     expect crew.manager.delete(crew.log_at(three, 2)).status() == 204
     expect crew.shares(three) == "1530, 1020"
@@ -1023,7 +1003,7 @@ test "the logs have no shares with a bad factor, an empty span or no grain" with
     bare = crew.open_batch()
     _ = weigh(crew.manager, bare, "A1", 1000, 14)
     expect crew.shares(bare) == ""
-    crew.cut_lane(bare, "red", 5.0, 0.0)
+    crew.cut_lane(bare, "red", lane(5.0, 0.0))
     expect crew.shares(bare) == "null"
 
     // With no span, a factor of 10 is no fault.
@@ -1035,7 +1015,7 @@ test "a share follows a corrected delay, and a log with no grain gets none" with
   with_server(() => {
     crew = start_farm("ann")
     batch = crew.two_lanes([], [1000])
-    crew.cut_lane(batch, "blue", 25.0, 0.0)
+    crew.cut_lane(batch, "blue", lane(25.0, 0.0))
     expect crew.manager.patch(crew.log_at(batch, 1), `{"delay_s":10}`).status() == 200
     expect of_logs(crew.manager, batch, "logged_kg") == "1020, 984, 0"
     expect crew.shares(batch) == "509, 491, 0"
@@ -1047,7 +1027,7 @@ test "kilograms left over go to the logs that lost the most, and then to the ear
   with_server(() => {
     crew = start_farm("ann")
     batch = crew.two_lanes([], [4])
-    crew.cut_lane(batch, "blue", 25.0, 20.0)
+    crew.cut_lane(batch, "blue", lane(25.0, 20.0))
     expect crew.shares(batch) == "1, 2, 1"
     _ = weigh(crew.manager, batch, "A1", 5, 14)
     expect crew.shares(batch) == "2, 2, 1"
@@ -1060,10 +1040,14 @@ test "a logger that writes every 5 s gets its share" with scenarios {
     (later_flow, logged, shares) =
       each((20.0, "11780, 11720", "12031, 11969"), (30.0, "11780, 14770", "10649, 13351"))
     batch = crew.open_batch()
-    sparse: List<LaneRow> =
-      List.filled_by(121, at => (5 * at, if 5 * at < 300 { 20.0 } else { later_flow }))
-    _ = crew.send(batch, "red", lane_file(5.0, steady(601, 20.0)), delay_s: 12)
-    _ = crew.send(batch, "green", lane_file(15.0, sparse), delay_s: 12)
+    var sparse = lane(15.0, 20.0, rows: 601)
+    sparse.rows.retain(row => row.second % 5 == 0)
+    for edit row in sparse.rows {
+      if row.second >= 300 { row.flow = later_flow }
+    }
+
+    _ = crew.send(batch, "red", lane(5.0, 20.0, rows: 601).csv(), delay_s: 12)
+    _ = crew.send(batch, "green", sparse.csv(), delay_s: 12)
     _ = weigh(crew.manager, batch, "A1", 24_000, 14)
     expect of_logs(crew.manager, batch, "logged_kg") == logged
     expect crew.shares(batch) == shares
@@ -1071,16 +1055,12 @@ test "a logger that writes every 5 s gets its share" with scenarios {
   })
 }
 
-fn lacking(rows: [LaneRow], count: Int, from: Int) -> List<LaneRow> {
-  rows.filter(((second, _)) => not (from <= second < from + count))
-}
-
 test "a flow is found across a gap of 5 s, but not of 6 s" with scenarios {
   with_server(() => {
     crew = start_farm("ann")
     for (lost_rows, logged, missing) in [(4, "780", 12), (5, "580", 17)] {
       batch = crew.open_batch()
-      file = lane_file(5.0, lacking(steady(51, 20.0), lost_rows, from: 20))
+      file = lane(5.0, 20.0).lacking(lost_rows, from: 20).csv()
       _ = crew.send(batch, "red", file, delay_s: 12)
       expect of_logs(crew.manager, batch, "logged_kg") == logged
       expect crew.discarded_as(batch, :flow_missing).size == missing
@@ -1089,10 +1069,10 @@ test "a flow is found across a gap of 5 s, but not of 6 s" with scenarios {
 }
 
 // Red's lane is whole, and Green's beside it has these rows. Returns the batch's path.
-fn Crew.with_greens_rows(self, rows: [LaneRow], alone: Load, mixed_kg: Int) -> Text {
+fn Crew.with_greens_rows(self, green: Track, alone: Load, mixed_kg: Int) -> Text {
   batch = @open_batch()
-  _ = @send(batch, "red", lane_file(5.0, steady(rows[rows.size - 1].0 + 1, 20.0)))
-  _ = @send(batch, "green", lane_file(15.0, rows))
+  _ = @send(batch, "red", lane(5.0, 20.0, green.rows[green.rows.size - 1].second + 1).csv())
+  _ = @send(batch, "green", green.csv())
   @enter(batch, "A1", alone)
   _ = weigh(@manager, batch, "A2", mixed_kg, 14)
   batch
@@ -1101,7 +1081,7 @@ fn Crew.with_greens_rows(self, rows: [LaneRow], alone: Load, mixed_kg: Int) -> T
 test "rows that are lost from a span stop the shares and the acceptance" with scenarios {
   with_server(() => {
     crew = start_farm("ann")
-    batch = crew.with_greens_rows(lacking(steady(51, 24.0), 8, from: 15), the_check(), 1640)
+    batch = crew.with_greens_rows(lane(15.0, 24.0).lacking(8, from: 15), the_check(), 1640)
     expect crew.shares(batch) == "null, null"
     expect crew.refusal_naming(batch, "A1") == "broken_span"
     expect crew.factors(batch) == "red 0.595, green 1.389"
@@ -1115,7 +1095,7 @@ test "rows that are lost from a span stop the shares and the acceptance" with sc
 test "rows that are lost in the delay after a span break it too" with scenarios {
   with_server(() => {
     crew = start_farm("ann")
-    batch = crew.with_greens_rows(lacking(steady(51, 24.0), 8, from: 33), the_check(), 1640)
+    batch = crew.with_greens_rows(lane(15.0, 24.0).lacking(8, from: 33), the_check(), 1640)
     expect crew.shares(batch) == "1180, 860"
     _ = crew.manager.patch(crew.log_at(batch, 1), `{"delay_s":12}`)
     expect crew.shares(batch) == "null, null"
@@ -1128,10 +1108,10 @@ test "a span may lose 2% of its length, and any time in which no grain flowed" w
     crew = start_farm("ann")
     (lost_rows, flow_around, shares) =
       each((6, 20.0, "11857, 12143"), (7, 20.0, "null, null"), (7, 0.0, "11794, 12206"))
-    var rows = steady(601, 20.0)
-    for second in [99, 107] { rows[second].1 = flow_around }
+    var green = lane(15.0, 20.0, rows: 601)
+    for second in [99, 107] { green.rows[second].flow = flow_around }
     load = Load { net_kg: 6000, machine: "green", from: "10:00:00", to: "10:05:00" }
-    batch = crew.with_greens_rows(lacking(rows, lost_rows, from: 100), load, 18_000)
+    batch = crew.with_greens_rows(green.lacking(lost_rows, from: 100), load, 18_000)
     expect crew.shares(batch) == shares
     if shares == "null, null" {
       expect crew.refusal_naming(batch, "A1") == "broken_span"
@@ -1145,7 +1125,7 @@ test "a broken span is named by its first ticket, after an empty span and before
     with scenarios {
   with_server(() => {
     crew = start_farm("ann")
-    batch = crew.with_greens_rows(lacking(steady(51, 24.0), 8, from: 15), the_check(), 9000)
+    batch = crew.with_greens_rows(lane(15.0, 24.0).lacking(8, from: 15), the_check(), 9000)
     crew.enter(batch, "A0", Load { ..the_check(), net_kg: 20 })
     expect crew.factors(batch) == "red 7.76, green 1.458"
     expect crew.refusal_naming(batch, "A1") == "broken_span"
@@ -1173,7 +1153,7 @@ fn is_refused_as_copy(reply: Reply, machine: Str) -> Bool {
 test "a file that's in the batch isn't taken again for another machine" with scenarios {
   with_server(() => {
     crew = start_farm("ann")
-    (batch, reds) = (crew.two_lanes([], [2040]), lane_file(5.0, steady(51, 20.0)))
+    (batch, reds) = (crew.two_lanes([], [2040]), lane(5.0, 20.0).csv())
     expect is_refused_as_copy(crew.send(batch, "red%201", reds, delay_s: 12), "red")
     expect is_refused_as_copy(
       crew.send(batch, "blue", with_columns(reds, "note", _ => "dry")),
@@ -1264,7 +1244,7 @@ test "however they're written and labelled, a batch takes the same rows just onc
 test "a log with ditto marks is refused, and other quoted notes are read" with scenarios {
   with_server(() => {
     crew = start_farm("ann")
-    (batch, file) = (crew.open_batch(), lane_file(5.0, steady(51, 20.0)))
+    (batch, file) = (crew.open_batch(), lane(5.0, 20.0).csv())
     dittos = with_columns(file, "note", row => if row is 11 | 31 { `"` } else { "" })
     refused = crew.send(batch, "red", dittos)
     expect refused.status() == 400 and refused.text_at("message").contains("line 12 ")
@@ -1279,7 +1259,7 @@ test "a log with ditto marks is refused, and other quoted notes are read" with s
 test "a log may repeat a column that's ignored, but not one that's read" with scenarios {
   with_server(() => {
     crew = start_farm("ann")
-    (batch, file) = (crew.open_batch(), lane_file(5.0, steady(51, 20.0)))
+    (batch, file) = (crew.open_batch(), lane(5.0, 20.0).csv())
     units = with_columns(file, "speed,unit,moisture,unit", _ => "7.2,km/h,14,%")
     expect crew.send(batch, "red", units).status() == 201
     expect of_logs(crew.manager, batch, "logged_kg") == "1020"

@@ -2,7 +2,7 @@
 import random
 import ./cleaning { Run }
 import ./ground { Patch, WidthM }
-import ./log_file { Flow, Latitude, Longitude, Sample }
+import ./log_file { Sample }
 import ./plane { Plane, Point }
 
 pub const width_m = 8.0
@@ -120,10 +120,8 @@ pub fn wander(moves: [Move]) -> Combine {
   combine
 }
 
-pub fn Combine.csv(self) -> Text { csv_of(@samples()) }
-
-fn csv_of(samples: [Sample]) -> Text {
-  rows = samples.map(row => "{row.time},{row.latitude},{row.longitude},{row.flow_kg_s}\n")
+pub fn Combine.csv(self) -> Text {
+  rows = @samples().map(row => "{row.time},{row.latitude},{row.longitude},{row.flow_kg_s}\n")
   "time,latitude,longitude,flow_kg_s\n{rows.join("")}"
 }
 
@@ -135,25 +133,4 @@ pub fn centre_of(patch: Patch) -> Point {
 pub fn patches_where(is_inside: fn(Point) -> Bool) -> Set<Patch> {
   all = List.filled_by(160 * 160, at => Patch { east: at % 160 - 80, north: at / 160 - 80 })
   Set.of(all.filter(patch => is_inside(centre_of(patch))))
-}
-
-// A row of a log that's written out by hand: metres east and north, and the flow in kg/s.
-pub type Row = (F64, F64, Flow)
-
-// Goes on along a line of longitude from the last row. A negative step goes south.
-pub fn straight_on(rows: [Row], count: Int, step_m: F64, flow: Flow) -> List<Row> {
-  (east, north, _) = rows[rows.size - 1]
-  rows + List.filled_by(count, at => (east, north + step_m * F64(at + 1), flow))
-}
-
-// With a header of 8 m, this is 800 m² of a crop of 1 kg/m².
-pub fn lane() -> List<Row> { straight_on([(4.0, 0.0, 16.0)], 50, 2.0, 16.0) }
-
-// The rows are a second apart.
-pub fn csv_of_rows(rows: [Row]) -> Text {
-  csv_of(List.filled_by(rows.size, at => {
-    (east, north, flow_kg_s) = rows[at]
-    (latitude, longitude) = field().degrees_of(Point { east, north })
-    Sample { time: Moment.from_seconds(1_785_000_000 + at), latitude, longitude, flow_kg_s }
-  }))
 }
