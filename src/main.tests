@@ -136,44 +136,54 @@ test "a change of settings keeps the rest, and makes a new revision" with scenar
   })
 }
 
-fn upload(client: TestClient, batch: Str, machine: Str, combine: Combine) -> Reply {
-  client.post("{batch}/logs?machine={machine}&width_m=8&delay_s=10", combine.csv(), :text)
+fn upload(
+  client: TestClient,
+  batch: Str,
+  machine: Str,
+  file: Str,
+  width_m: F64,
+  delay_s: Int,
+) -> Reply {
+  query = "machine={machine.percent_encode()}&width_m={width_m}&delay_s={delay_s}"
+  client.post("{batch}/logs?{query}", file, :text)
+}
+
+// The operator uploads a log, which has to be taken.
+fn Crew.add_log(self, batch: Str, machine: Str, file: Str, width_m: F64, delay_s: Int) {
+  expect upload(@operator, batch, machine, file, width_m, delay_s).status() == 201
 }
 
 test "an operator uploads a log once, and can take back only their own" with scenarios {
   with_server(() => {
     crew = start_farm("ann")
-    (batch, pass) = (crew.open_batch(), one_pass(4.0, 0, 1.0))
-    red = "{batch}/logs/{upload(crew.operator, batch, "red", pass).text_at("id")}"
-    expect upload(crew.operator, batch, "Red", one_pass(12.0, 60, 1.0)).text_at("error")
-      == "log_exists"
-    expect upload(crew.operator, batch, "red", one_pass(12.0, 61, 1.0)).int_at("readings") == 61
-    green =
-      "{batch}/logs/{upload(crew.manager, batch, "green", one_pass(20.0, 0, 1.0)).text_at("id")}"
+    (batch, operator, pass) = (crew.open_batch(), crew.operator, one_pass(4.0, 0, 1.0))
+    first = upload(operator, batch, "red", pass.csv(), width_m: 8, delay_s: 10)
+    (too_soon, next) = (one_pass(12.0, 60, 1.0).csv(), one_pass(12.0, 61, 1.0).csv())
+    refused = upload(operator, batch, "Red", too_soon, width_m: 8, delay_s: 10)
+    expect refused.text_at("error") == "log_exists"
+    expect upload(operator, batch, "red", next, width_m: 8, delay_s: 10).int_at("readings") == 61
+    beside = one_pass(20.0, 0, 1.0).csv()
+    managers = upload(crew.manager, batch, "green", beside, width_m: 8, delay_s: 10)
+    (red, green) = ("{batch}/logs/{first.text_at("id")}", "{batch}/logs/{managers.text_at("id")}")
 
-    bad = crew.operator.post("{batch}/logs?machine=blue&width_m=8", "{pass.csv()}x,1,1,1\n", :text)
+    bad = operator.post("{batch}/logs?machine=blue&width_m=8", "{pass.csv()}x,1,1,1\n", :text)
     expect bad.status() == 400 and bad.text_at("message").contains("line 63")
-    expect crew.operator.post("{batch}/logs?machine=blue&width_m=0", pass.csv(), :text).status()
-      == 400
+    expect operator.post("{batch}/logs?machine=blue&width_m=0", pass.csv(), :text).status() == 400
 
-    expect crew.operator.patch(red, `{"delay_s":9}`).status() == 403
+    expect operator.patch(red, `{"delay_s":9}`).status() == 403
     expect crew.manager.patch(red, `{"delay_s":9}`).int_at("delay_s") == 9
-    expect crew.operator.delete(green).status() == 403
-    expect crew.operator.delete(red).status() == 204
-    expect crew.operator.get("{batch}/logs").int_at("items.size") == 2
+    expect operator.delete(green).status() == 403
+    expect operator.delete(red).status() == 204
+    expect operator.get("{batch}/logs").int_at("items.size") == 2
     expect crew.manager.delete(batch).status() == 204
   })
-}
-
-fn Crew.upload_lane(self, batch: Str, query: Str) -> Reply {
-  @operator.post("{batch}/logs?{query}", lane(4.0, 16.0).csv(), :text)
 }
 
 test "an upload with a misspelled delay is refused" with scenarios {
   with_server(() => {
     crew = start_farm("ann")
-    batch = crew.open_batch()
-    refused = crew.upload_lane(batch, "machine=red&width_m=8&delay=3")
+    (batch, file) = (crew.open_batch(), lane(4.0, 16.0).csv())
+    refused = crew.operator.post("{batch}/logs?machine=red&width_m=8&delay=3", file, :text)
     expect refused.status() == 400 and refused.text_at("error") == "unknown_name"
     expect refused.text_at("message").starts_with("delay: ")
     expect crew.operator.get("{batch}/logs").int_at("items.size") == 0
@@ -184,7 +194,7 @@ test "an upload is taken just if it has no name that would be ignored" (slips: [
     with scenarios {
   with_server(() => {
     crew = start_farm("ann")
-    batch = crew.open_batch()
+    (batch, file) = (crew.open_batch(), lane(4.0, 16.0).csv())
     known = [("machine", "red"), ("width_m", "8"), ("delay_s", "3")]
     for (which, place, typed) in slips {
       // A name is cut short at some place, and has any character typed there.
@@ -202,21 +212,21 @@ test "an upload is taken just if it has no name that would be ignored" (slips: [
       }
 
       pairs.insert(Int(place / 8) % (pairs.size + 1), pair)
-      refused = crew.upload_lane(batch, pairs.join("&"))
+      refused = crew.operator.post("{batch}/logs?{pairs.join("&")}", file, :text)
       expect refused.status() == 400 and refused.text_at("error") == "unknown_name"
       expect refused.text_at("field") == name
     }
 
     expect crew.manager.get(batch).int_at("revision") == 1
-    expect crew.upload_lane(batch, "delay%5Fs=3&width_m=8&machine=a?b=c&").int_at("delay_s") == 3
+    taken = crew.operator.post("{batch}/logs?delay%5Fs=3&width_m=8&machine=a?b=c&", file, :text)
+    expect taken.int_at("delay_s") == 3
   })
 }
 
-// Uploads a log of the machine "red" that has a row at each of these seconds past 10:00.
-fn Crew.upload_at(self, batch: Str, seconds: [Str]) -> Reply {
+// The file of a combine that stands still, with a row at each of these seconds past 10:00.
+fn parked_at(seconds: [Str]) -> Text {
   rows = seconds.map(second => "2026-08-01T10:00:{second}Z,52,1,8\n").join("")
-  path = "{batch}/logs?machine=red&width_m=8&delay_s=1"
-  @operator.post(path, "time,latitude,longitude,flow_kg_s\n{rows}", :text)
+  "time,latitude,longitude,flow_kg_s\n{rows}"
 }
 
 test "a log's seconds are counted from its first row, to the nearest" with scenarios {
@@ -224,7 +234,7 @@ test "a log's seconds are counted from its first row, to the nearest" with scena
     crew = start_farm("ann")
     for seconds in [["00.002", "00.998", "02.001"], ["00.502", "01.498", "02.503"]] {
       batch = crew.open_batch()
-      expect crew.upload_at(batch, seconds).status() == 201
+      crew.add_log(batch, "red", parked_at(seconds), width_m: 8, delay_s: 1)
       readings = crew.manager.get("{batch}/readings")
       for at in 0..3 {
         expect readings.text_at("items.{at}.time") == "2026-08-01T10:00:0{at}.000Z"
@@ -233,7 +243,8 @@ test "a log's seconds are counted from its first row, to the nearest" with scena
     }
 
     for seconds in [["00.000", "00.400"], ["00.900", "01.100"]] {
-      refused = crew.upload_at(crew.open_batch(), seconds)
+      batch = crew.open_batch()
+      refused = upload(crew.operator, batch, "red", parked_at(seconds), width_m: 8, delay_s: 1)
       expect refused.status() == 400 and refused.text_at("message").contains("line 3")
     }
   })
@@ -245,13 +256,14 @@ test "two logs of a machine are for the same time if they share a second" with s
     batch = crew.open_batch()
 
     // These are the seconds 10 and 11, though the last row's clock says 12.
-    expect crew.upload_at(batch, ["10.700", "12.100"]).status() == 201
+    crew.add_log(batch, "red", parked_at(["10.700", "12.100"]), width_m: 8, delay_s: 1)
     for seconds in [["09.100", "09.900"], ["11.900", "12.900"]] {
-      expect crew.upload_at(batch, seconds).text_at("error") == "log_exists"
+      refused = upload(crew.operator, batch, "red", parked_at(seconds), width_m: 8, delay_s: 1)
+      expect refused.text_at("error") == "log_exists"
     }
 
     for seconds in [["08.900", "10.300"], ["12.000", "13.000"]] {
-      expect crew.upload_at(batch, seconds).status() == 201
+      crew.add_log(batch, "red", parked_at(seconds), width_m: 8, delay_s: 1)
     }
   })
 }
@@ -405,11 +417,11 @@ fn Crew.harvest(self) -> Text {
   red.turn(1.0)
   red.cut(50, 0.5)
   red.cut(5, 0.0)
-  expect upload(@operator, batch, "{@manager.name}-red", red).status() == 201
+  @add_log(batch, "{@manager.name}-red", red.csv(), width_m: 8, delay_s: 10)
   var green = Combine(4.0, 0.0)
   green.start_second = 600
   green.cut(20, 0.0)
-  expect upload(@operator, batch, "{@manager.name}-green", green).status() == 201
+  @add_log(batch, "{@manager.name}-green", green.csv(), width_m: 8, delay_s: 10)
   expect weigh(@manager, batch, "{@manager.name}-1", 1300, 20).status() == 200
   batch
 }
@@ -566,7 +578,7 @@ test "correcting a log's delay moves its grain along the pass" with scenarios {
       red.cut(seconds, kg_per_m2)
     }
 
-    _ = crew.operator.post("{batch}/logs?machine=red&width_m=8&delay_s=5", red.csv(), :text)
+    crew.add_log(batch, "red", red.csv(), width_m: 8, delay_s: 5)
     _ = weigh(manager, batch, "A1", 1200, 14)
 
     // A delay that's 5 s short puts it all 10 m too far north.
@@ -585,8 +597,8 @@ test "correcting a log's width changes its ground, its yield and its overlaps" w
   with_server(() => {
     crew = start_farm("ann")
     (batch, manager) = (crew.open_batch(), crew.manager)
-    _ = upload(crew.operator, batch, "red", one_pass(5.0, 0, 1.0))
-    _ = upload(crew.operator, batch, "green", one_pass(14.0, 600, 1.0))
+    crew.add_log(batch, "red", one_pass(5.0, 0, 1.0).csv(), width_m: 8, delay_s: 10)
+    crew.add_log(batch, "green", one_pass(14.0, 600, 1.0).csv(), width_m: 8, delay_s: 10)
     _ = weigh(manager, batch, "A1", 1600, 14)
     red = first_log(manager, batch)
     expect crew.try_grid(batch, "area_m2")[..2] == [80, 80]
@@ -605,11 +617,10 @@ test "correcting a log's width changes its ground, its yield and its overlaps" w
   })
 }
 
-// Returns the path of a new batch, which has this log and a ticket for 800 kg.
-fn Crew.batch_of(self, driven: Track) -> Text {
+// Returns the path of a new batch, in which Red cut this track and a ticket has 800 kg.
+fn Crew.cut_by_8_m_header(self, driven: Track) -> Text {
   batch = @open_batch()
-  path = "{batch}/logs?machine=red&width_m=8&delay_s=0"
-  expect @operator.post(path, driven.csv(), :text).status() == 201
+  @add_log(batch, "red", driven.csv(), width_m: 8, delay_s: 0)
   expect weigh(@manager, batch, "A1", 800, 14).status() == 200
   batch
 }
@@ -641,7 +652,8 @@ test "the delay is 12 s unless it's given" with scenarios {
     crew = start_farm("ann")
     for (given, delay_s, first_missing) in [("", 12, 40), ("&delay_s=3", 3, 49)] {
       batch = crew.open_batch()
-      expect crew.upload_lane(batch, "machine=red&width_m=8{given}").int_at("delay_s") == delay_s
+      path = "{batch}/logs?machine=red&width_m=8{given}"
+      expect crew.operator.post(path, lane(4.0, 16.0).csv(), :text).int_at("delay_s") == delay_s
       expect crew.discarded_as(batch, :flow_missing) == from_to(first_missing, 51)
     }
   })
@@ -650,13 +662,13 @@ test "the delay is 12 s unless it's given" with scenarios {
 test "a road isn't harvested, though the sensor idles on it" with scenarios {
   with_server(() => {
     crew = start_farm("ann")
-    batch = crew.batch_of(lane(4.0, 16.0).straight_on(50, 6.0, 0.2))
+    batch = crew.cut_by_8_m_header(lane(4.0, 16.0).straight_on(50, 6.0, 0.2))
     preview = crew.manager.get("{batch}/preview")
     expect (preview.int_at("kept"), discarded_by(preview, :too_fast)) == (47, 48)
     expect crew.area_m2(batch) == 800
     expect crew.try_grid(batch, "area_m2") == List.filled(10, 80)
     expect crew.try_grid(batch, "kg") == List.filled(10, 80)
-    expect crew.area_m2(crew.batch_of(lane(4.0, 16.0).straight_on(20, 2.0, 0.2))) == 800
+    expect crew.area_m2(crew.cut_by_8_m_header(lane(4.0, 16.0).straight_on(20, 2.0, 0.2))) == 800
   })
 }
 
@@ -664,8 +676,8 @@ test "discarded ground counts from a tenth of the median yield, or if it's resto
     with scenarios {
   with_server(() => {
     crew = start_farm("ann")
-    expect crew.area_m2(crew.batch_of(lane(4.0, 16.0).straight_on(50, 6.0, 5.0))) == 3200
-    poor = crew.batch_of(lane(4.0, 16.0).straight_on(50, 6.0, 4.6))
+    expect crew.area_m2(crew.cut_by_8_m_header(lane(4.0, 16.0).straight_on(50, 6.0, 5.0))) == 3200
+    poor = crew.cut_by_8_m_header(lane(4.0, 16.0).straight_on(50, 6.0, 4.6))
     expect crew.area_m2(poor) == 800
     crew.restore(poor, from_to(52, 101))
     expect crew.area_m2(poor) == 3200
@@ -686,22 +698,13 @@ fn there_and_back(flow_on_bend: log_file.Flow) -> Track {
 test "a bend is harvested if it's in the crop" with scenarios {
   with_server(() => {
     crew = start_farm("ann")
-    batch = crew.batch_of(there_and_back(16.0))
+    batch = crew.cut_by_8_m_header(there_and_back(16.0))
     expect crew.discarded_as(batch, :turn) == from_to(52, 66)
     expect crew.area_m2(batch) == 1852
     crew.restore(batch, from_to(52, 66))
     expect crew.area_m2(batch) == 1852
-    expect crew.area_m2(crew.batch_of(there_and_back(0.2))) == 1600
+    expect crew.area_m2(crew.cut_by_8_m_header(there_and_back(0.2))) == 1600
   })
-}
-
-// The header is 10 m wide.
-fn Crew.send(self, batch: Str, machine: Str, file: Str, delay_s: Int = 0) -> Reply {
-  @operator.post("{batch}/logs?machine={machine}&width_m=10&delay_s={delay_s}", file, :text)
-}
-
-fn Crew.cut_lane(self, batch: Str, machine: Str, driven: Track) {
-  expect @send(batch, machine, driven.csv()).status() == 201
 }
 
 fn Crew.enter(self, batch: Str, number: Str, load: Load) {
@@ -712,8 +715,8 @@ fn Crew.enter(self, batch: Str, number: Str, load: Load) {
 // are A1 and on, and the mixed ones follow. Returns the batch's path.
 fn Crew.two_lanes(self, alone: [Load], mixed_kg: [Int]) -> Text {
   batch = @open_batch()
-  @cut_lane(batch, "red", lane(5.0, 20.0))
-  @cut_lane(batch, "green", lane(15.0, 24.0))
+  @add_log(batch, "red", lane(5.0, 20.0).csv(), width_m: 10, delay_s: 0)
+  @add_log(batch, "green", lane(15.0, 24.0).csv(), width_m: 10, delay_s: 0)
   for at, load in alone { @enter(batch, "A{at + 1}", load) }
   for at, kg in mixed_kg {
     expect weigh(@manager, batch, "A{alone.size + at + 1}", kg, 14).status() == 200
@@ -807,14 +810,14 @@ test "a span runs across a machine's logs, and the rest share a factor" with sce
     crew = start_farm("ann")
     reds = Load { net_kg: 400, machine: "red", from: "10:00:41", to: "10:01:10" }
     across = crew.two_lanes([reds], [2660])
-    crew.cut_lane(across, "Red", lane(25.0, 20.0).a_minute_later())
+    crew.add_log(across, "Red", lane(25.0, 20.0).a_minute_later().csv(), width_m: 10, delay_s: 0)
     expect crew.factors(across) == "red 1, green 0.833"
     expect crew.manager.get("{across}/preview").int_at("machines.0.logged_kg") == 2040
     expect crew.span_weights(across, 0) == [(400, 400)]
     expect crew.try_grid(across, "kg") == List.filled(30, 102)
 
     three = crew.two_lanes([Load { ..the_check(), machine: "red" }], [2660])
-    crew.cut_lane(three, "blue", lane(25.0, 24.0))
+    crew.add_log(three, "blue", lane(25.0, 24.0).csv(), width_m: 10, delay_s: 0)
     expect crew.factors(three) == "red 1, green 0.833, blue 0.833"
     expect crew.try_grid(three, "kg") == List.filled(30, 102)
   })
@@ -826,7 +829,7 @@ test "a span never stops a log from being uploaded, corrected or removed" with s
     (batch, manager) = (crew.open_batch(), crew.manager)
     crew.enter(batch, "A1", Load { ..the_check(), machine: "GREEN" })
     expect crew.factors(batch) == "GREEN null"
-    crew.cut_lane(batch, "green", lane(15.0, 24.0))
+    crew.add_log(batch, "green", lane(15.0, 24.0).csv(), width_m: 10, delay_s: 0)
     expect crew.factors(batch) == "green 0.833"
 
     // The span's last five readings now have no flow.
@@ -902,8 +905,8 @@ test "a machine that logged no grain needs no factor, but a vanishing flow gets 
     crew = start_farm("ann")
     for flow in [0.0, 1.0e-320] {
       batch = crew.open_batch()
-      crew.cut_lane(batch, "red", lane(5.0, flow))
-      crew.cut_lane(batch, "green", lane(15.0, 24.0))
+      crew.add_log(batch, "red", lane(5.0, flow).csv(), width_m: 10, delay_s: 0)
+      crew.add_log(batch, "green", lane(15.0, 24.0).csv(), width_m: 10, delay_s: 0)
       crew.enter(batch, "A1", the_check())
       expect crew.factors(batch) == "red null, green 0.833"
       if flow == 0.0 {
@@ -933,8 +936,8 @@ test "each log lists the grain that it logged, counted and rounded as the previe
 
     // One has 25.5 kg. In the other, a reading spans three seconds, and the last has no flow.
     (half, gap) = (crew.open_batch(), crew.open_batch())
-    crew.cut_lane(half, "red", lane(5.0, 0.5))
-    _ = crew.upload_at(gap, ["00", "01", "04", "05"])
+    crew.add_log(half, "red", lane(5.0, 0.5).csv(), width_m: 10, delay_s: 0)
+    crew.add_log(gap, "red", parked_at(["00", "01", "04", "05"]), width_m: 8, delay_s: 1)
     for (alone, kg) in [(half, 26), (gap, 40)] {
       expect of_logs(crew.manager, alone, "logged_kg") == "{kg}"
       expect crew.manager.get("{alone}/preview").int_at("logged_kg") == kg
@@ -984,7 +987,7 @@ test "a log's share goes by its machine's factor" with scenarios {
     expect crew.shares(crew.two_lanes([the_check(), reds], [2401])) == "1501, 1500"
 
     three = crew.two_lanes([the_check()], [2150])
-    crew.cut_lane(three, "Red", lane(25.0, 10.0).a_minute_later())
+    crew.add_log(three, "Red", lane(25.0, 10.0).a_minute_later().csv(), width_m: 10, delay_s: 0)
     expect crew.shares(three) == "1020, 1020, 510"
     expect crew.manager.delete(crew.log_at(three, 2)).status() == 204
     expect crew.shares(three) == "1530, 1020"
@@ -1003,7 +1006,7 @@ test "the logs have no shares with a bad factor, an empty span or no grain" with
     bare = crew.open_batch()
     _ = weigh(crew.manager, bare, "A1", 1000, 14)
     expect crew.shares(bare) == ""
-    crew.cut_lane(bare, "red", lane(5.0, 0.0))
+    crew.add_log(bare, "red", lane(5.0, 0.0).csv(), width_m: 10, delay_s: 0)
     expect crew.shares(bare) == "null"
 
     // With no span, a factor of 10 is no fault.
@@ -1015,7 +1018,7 @@ test "a share follows a corrected delay, and a log with no grain gets none" with
   with_server(() => {
     crew = start_farm("ann")
     batch = crew.two_lanes([], [1000])
-    crew.cut_lane(batch, "blue", lane(25.0, 0.0))
+    crew.add_log(batch, "blue", lane(25.0, 0.0).csv(), width_m: 10, delay_s: 0)
     expect crew.manager.patch(crew.log_at(batch, 1), `{"delay_s":10}`).status() == 200
     expect of_logs(crew.manager, batch, "logged_kg") == "1020, 984, 0"
     expect crew.shares(batch) == "509, 491, 0"
@@ -1027,7 +1030,7 @@ test "kilograms left over go to the logs that lost the most, and then to the ear
   with_server(() => {
     crew = start_farm("ann")
     batch = crew.two_lanes([], [4])
-    crew.cut_lane(batch, "blue", lane(25.0, 20.0))
+    crew.add_log(batch, "blue", lane(25.0, 20.0).csv(), width_m: 10, delay_s: 0)
     expect crew.shares(batch) == "1, 2, 1"
     _ = weigh(crew.manager, batch, "A1", 5, 14)
     expect crew.shares(batch) == "2, 2, 1"
@@ -1046,8 +1049,8 @@ test "a logger that writes every 5 s gets its share" with scenarios {
       if row.second >= 300 { row.flow = later_flow }
     }
 
-    _ = crew.send(batch, "red", lane(5.0, 20.0, rows: 601).csv(), delay_s: 12)
-    _ = crew.send(batch, "green", sparse.csv(), delay_s: 12)
+    crew.add_log(batch, "red", lane(5.0, 20.0, rows: 601).csv(), width_m: 10, delay_s: 12)
+    crew.add_log(batch, "green", sparse.csv(), width_m: 10, delay_s: 12)
     _ = weigh(crew.manager, batch, "A1", 24_000, 14)
     expect of_logs(crew.manager, batch, "logged_kg") == logged
     expect crew.shares(batch) == shares
@@ -1061,7 +1064,7 @@ test "a flow is found across a gap of 5 s, but not of 6 s" with scenarios {
     for (lost_rows, logged, missing) in [(4, "780", 12), (5, "580", 17)] {
       batch = crew.open_batch()
       file = lane(5.0, 20.0).lacking(lost_rows, from: 20).csv()
-      _ = crew.send(batch, "red", file, delay_s: 12)
+      crew.add_log(batch, "red", file, width_m: 10, delay_s: 12)
       expect of_logs(crew.manager, batch, "logged_kg") == logged
       expect crew.discarded_as(batch, :flow_missing).size == missing
     }
@@ -1071,8 +1074,9 @@ test "a flow is found across a gap of 5 s, but not of 6 s" with scenarios {
 // Red's lane is whole, and Green's beside it has these rows. Returns the batch's path.
 fn Crew.with_greens_rows(self, green: Track, alone: Load, mixed_kg: Int) -> Text {
   batch = @open_batch()
-  _ = @send(batch, "red", lane(5.0, 20.0, green.rows[green.rows.size - 1].second + 1).csv())
-  _ = @send(batch, "green", green.csv())
+  red = lane(5.0, 20.0, rows: green.rows[green.rows.size - 1].second + 1)
+  @add_log(batch, "red", red.csv(), width_m: 10, delay_s: 0)
+  @add_log(batch, "green", green.csv(), width_m: 10, delay_s: 0)
   @enter(batch, "A1", alone)
   _ = weigh(@manager, batch, "A2", mixed_kg, 14)
   batch
@@ -1154,16 +1158,16 @@ test "a file that's in the batch isn't taken again for another machine" with sce
   with_server(() => {
     crew = start_farm("ann")
     (batch, reds) = (crew.two_lanes([], [2040]), lane(5.0, 20.0).csv())
-    expect is_refused_as_copy(crew.send(batch, "red%201", reds, delay_s: 12), "red")
-    expect is_refused_as_copy(
-      crew.send(batch, "blue", with_columns(reds, "note", _ => "dry")),
-      "red",
-    )
+    relabelled = upload(crew.operator, batch, "red 1", reds, width_m: 10, delay_s: 12)
+    expect is_refused_as_copy(relabelled, "red")
+    with_notes = with_columns(reds, "note", _ => "dry")
+    annotated = upload(crew.operator, batch, "blue", with_notes, width_m: 10, delay_s: 0)
+    expect is_refused_as_copy(annotated, "red")
     expect crew.shares(batch) == "927, 1113"
 
-    expect crew.send(crew.open_batch(), "red", reds).status() == 201
+    crew.add_log(crew.open_batch(), "red", reds, width_m: 10, delay_s: 0)
     expect crew.manager.delete(crew.log_at(batch, 0)).status() == 204
-    expect crew.send(batch, "red%201", reds, delay_s: 12).status() == 201
+    crew.add_log(batch, "red 1", reds, width_m: 10, delay_s: 12)
   })
 }
 
@@ -1226,8 +1230,8 @@ test "however they're written and labelled, a batch takes the same rows just onc
     batch = crew.open_batch()
     var taken = List<(Text, Written)>()
     for at, written in uploads {
-      query = "machine=m{at}&width_m={written.width_m}&delay_s={written.delay_s}"
-      reply = crew.operator.post("{batch}/logs?{query}", written.file(), :text)
+      Written { width_m, delay_s, .. } = written
+      reply = upload(crew.operator, batch, "m{at}", written.file(), width_m, delay_s)
       if taken.first_where(((_, earlier)) => earlier.rows() == written.rows())
           is some((machine, _)) {
         expect is_refused_as_copy(reply, machine)
@@ -1246,12 +1250,12 @@ test "a log with ditto marks is refused, and other quoted notes are read" with s
     crew = start_farm("ann")
     (batch, file) = (crew.open_batch(), lane(5.0, 20.0).csv())
     dittos = with_columns(file, "note", row => if row is 11 | 31 { `"` } else { "" })
-    refused = crew.send(batch, "red", dittos)
+    refused = upload(crew.operator, batch, "red", dittos, width_m: 10, delay_s: 0)
     expect refused.status() == 400 and refused.text_at("message").contains("line 12 ")
     expect crew.operator.get("{batch}/logs").int_at("items.size") == 0
 
     quoted = with_columns(file, "note", row => if row is 11 | 31 { `"wet, laid"` } else { "" })
-    taken = crew.send(batch, "red", quoted)
+    taken = upload(crew.operator, batch, "red", quoted, width_m: 10, delay_s: 0)
     expect taken.status() == 201 and taken.int_at("readings") == 51
   })
 }
@@ -1261,10 +1265,11 @@ test "a log may repeat a column that's ignored, but not one that's read" with sc
     crew = start_farm("ann")
     (batch, file) = (crew.open_batch(), lane(5.0, 20.0).csv())
     units = with_columns(file, "speed,unit,moisture,unit", _ => "7.2,km/h,14,%")
-    expect crew.send(batch, "red", units).status() == 201
+    crew.add_log(batch, "red", units, width_m: 10, delay_s: 0)
     expect of_logs(crew.manager, batch, "logged_kg") == "1020"
 
-    refused = crew.send(crew.open_batch(), "red", with_columns(file, "flow_kg_s", _ => "24"))
+    two_flows = with_columns(file, "flow_kg_s", _ => "24")
+    refused = upload(crew.operator, crew.open_batch(), "red", two_flows, width_m: 10, delay_s: 0)
     expect refused.status() == 400 and refused.text_at("message").contains("flow_kg_s")
   })
 }
@@ -1282,7 +1287,7 @@ test "only the list of logs has their weights" with scenarios {
   with_server(() => {
     crew = start_farm("ann")
     (batch, manager) = (crew.open_batch(), crew.manager)
-    uploaded = upload(manager, batch, "red", one_pass(4.0, 0, 1.0))
+    uploaded = upload(manager, batch, "red", one_pass(4.0, 0, 1.0).csv(), width_m: 8, delay_s: 10)
     _ = weigh(manager, batch, "A1", 900, 14)
     log = first_log(manager, batch)
     expect not uploaded.body.contains("_kg")
@@ -1301,7 +1306,7 @@ test "a batch needs tickets and grain, and has to be as it was previewed" with s
     _ = weigh(manager, batch, "A1", 1000, 14)
     previewed = approval(manager, batch)
     expect manager.post("{batch}/accept", previewed).text_at("error") == "no_grain"
-    _ = upload(crew.operator, batch, "red", one_pass(4.0, 0, 1.0))
+    crew.add_log(batch, "red", one_pass(4.0, 0, 1.0).csv(), width_m: 8, delay_s: 10)
     expect manager.post("{batch}/accept", previewed).text_at("error") == "stale"
   })
 }
@@ -1314,7 +1319,7 @@ test "an accepted batch can't change until it's reopened" with scenarios {
     _ = manager.post("{batch}/accept", previewed)
     refused = [
       manager.post("{batch}/accept", previewed),
-      upload(crew.operator, batch, "blue", one_pass(20.0, 0, 1.0)),
+      upload(crew.operator, batch, "blue", one_pass(20.0, 0, 1.0).csv(), width_m: 8, delay_s: 10),
       weigh(manager, batch, "A2", 100, 14),
       manager.patch("{batch}/settings", `{"cell_size_m":5}`),
       manager.post("{log}/restore", `{"readings":[50]}`),
@@ -1342,10 +1347,10 @@ test "of an upload and an acceptance at the same moment, just one succeeds" with
   with_server(() => {
     crew = start_farm("ann")
     (batch, manager) = (crew.harvest(), crew.manager)
-    previewed = approval(manager, batch)
+    (previewed, file) = (approval(manager, batch), one_pass(40.0, 0, 1.0).csv())
     statuses = simulate(only: [], () => tasks.map_index(3, at => {
       if at == 0 {
-        return upload(crew.operator, batch, "blue", one_pass(40.0, 0, 1.0)).status()
+        return upload(crew.operator, batch, "blue", file, width_m: 8, delay_s: 10).status()
       }
 
       manager.post("{batch}/accept", previewed).status()
@@ -1365,9 +1370,9 @@ test "of two uploads of one log at the same moment, one is kept" with scenarios 
   with_server(() => {
     crew = start_farm("ann")
     (batch, people) = (crew.open_batch(), [crew.manager, crew.operator])
-    machines = ["red", each("red", "green")]
+    (machines, file) = (["red", each("red", "green")], one_pass(4.0, 0, 1.0).csv())
     statuses = simulate(only: [], () => tasks.map_index(2, at => {
-      upload(people[at], batch, machines[at], one_pass(4.0, 0, 1.0)).status()
+      upload(people[at], batch, machines[at], file, width_m: 8, delay_s: 10).status()
     }))
 
     expect statuses.sorted() == [201, 409]
@@ -1405,7 +1410,7 @@ test "of three overlapping spans at the same moment, one is kept" with scenarios
 fn upload_and_accept(crew: Crew, batch: Str) -> (Reply, Reply) {
   operator = crew.operator.with_header("idempotency-key", "upload")
   manager = crew.manager.with_header("idempotency-key", "accept")
-  uploaded = upload(operator, batch, "red", one_pass(4.0, 0, 1.0))
+  uploaded = upload(operator, batch, "red", one_pass(4.0, 0, 1.0).csv(), width_m: 8, delay_s: 10)
   (uploaded, manager.post("{batch}/accept", `{"revision":3}`))
 }
 
@@ -1446,7 +1451,7 @@ fn Crew.seen_by_operator(self, batch: Str) -> List<Text> {
 
   replies.push(@operator.post("{batch}/accept", `{"revision":4}`))
   replies.push(@operator.post("{batch}/reopen", ""))
-  uploaded = upload(@operator, batch, "blue", one_pass(40.0, 0, 1.0))
+  uploaded = upload(@operator, batch, "blue", one_pass(40.0, 0, 1.0).csv(), width_m: 8, delay_s: 10)
   is_accepted = @operator.get(batch).json_at("is_accepted") == "true"
   log = if is_accepted {
     @operator.get("{batch}/logs").text_at("items.0.id")
@@ -1535,7 +1540,8 @@ fn set_up_customer(name: Str) -> Customer {
   _ = weigh_alone(manager, batch, "{name}-1", crew.reds_load())
 
   // A log that's gone again can be uploaded once more.
-  blue = upload(operator, batch, "{name}-blue", one_pass(40.0, 0, 1.0))
+  blue =
+    upload(operator, batch, "{name}-blue", one_pass(40.0, 0, 1.0).csv(), width_m: 8, delay_s: 10)
   _ = operator.delete("{batch}/logs/{blue.text_at("id")}")
 
   log = first_log(manager, batch)
