@@ -321,7 +321,8 @@ data Load {
   day: Text = "2026-08-01",
 }
 
-fn the_check() -> Load {
+// Green logs 480 kg in this span of `two_lanes`, so its sensor reads a fifth too high.
+fn greens_load() -> Load {
   Load { net_kg: 400, machine: "green", from: "10:00:10", to: "10:00:30" }
 }
 
@@ -343,7 +344,7 @@ test "a ticket keeps its span until it's replaced" with scenarios {
     crew = start_farm("ann")
     (batch, manager) = (crew.open_batch(), crew.manager)
     span: List<Text> = [`"green"`, `"2026-08-01T10:00:10.000Z"`, `"2026-08-01T10:00:30.000Z"`]
-    expect span_at(weigh_alone(manager, batch, "A1", the_check()), "") == span
+    expect span_at(weigh_alone(manager, batch, "A1", greens_load()), "") == span
     kill()
     start([])
     listed = manager.get("{batch}/tickets")
@@ -389,7 +390,7 @@ test "one machine's spans can't overlap" with scenarios {
   with_server(() => {
     crew = start_farm("ann")
     (batch, manager) = (crew.open_batch(), crew.manager)
-    _ = weigh_alone(manager, batch, "A1", the_check())
+    _ = weigh_alone(manager, batch, "A1", greens_load())
     later = Load { net_kg: 200, machine: "Green", from: "10:00:29", to: "10:00:40" }
     refused = weigh_alone(manager, batch, "A2", later)
     expect refused.status() == 409 and refused.text_at("error") == "span_overlaps"
@@ -397,12 +398,12 @@ test "one machine's spans can't overlap" with scenarios {
     expect manager.get(batch).int_at("revision") == 2
     expect weigh_alone(manager, batch, "A2", Load { ..later, machine: "red" }).status() == 200
 
-    moved = Load { ..the_check(), from: "10:00:15", to: "10:00:35" }
+    moved = Load { ..greens_load(), from: "10:00:15", to: "10:00:35" }
     expect weigh_alone(manager, batch, "A1", moved).status() == 200
 
     // Once another ticket shares its span, it can't be moved to overlap that one.
     expect weigh_alone(manager, batch, "A3", moved).status() == 200
-    expect weigh_alone(manager, batch, "A1", the_check()).text_at("message").contains(`"A3"`)
+    expect weigh_alone(manager, batch, "A1", greens_load()).text_at("message").contains(`"A3"`)
     next = Load { ..later, from: "10:00:35" }
     expect weigh_alone(manager, batch, "A1", next).status() == 200
   })
@@ -479,15 +480,16 @@ test "every discarded reading is listed with its reason" with scenarios {
   })
 }
 
-fn first_log(client: TestClient, batch: Str) -> Text {
-  "{batch}/logs/{client.get("{batch}/logs").text_at("items.0.id")}"
+// The path of the log at that place in the list.
+fn Crew.log_at(self, batch: Str, at: Int) -> Text {
+  "{batch}/logs/{@manager.get("{batch}/logs").text_at("items.{at}.id")}"
 }
 
 test "a restored reading keeps its reason, and can be discarded again" with scenarios {
   with_server(() => {
     crew = start_farm("ann")
     (batch, manager) = (crew.harvest(), crew.manager)
-    log = first_log(manager, batch)
+    log = crew.log_at(batch, 0)
     expect manager.post("{log}/restore", `{"readings":[52,123]}`).status() == 400
     expect manager.post("{log}/restore", `{"readings":[0]}`).status() == 400
     expect crew.operator.post("{log}/restore", `{"readings":[50]}`).status() == 403
@@ -528,8 +530,14 @@ fn approval(manager: TestClient, batch: Str) -> Text {
   json.object().put("revision", manager.get("{batch}/preview").int_at("revision")).finish()
 }
 
-fn sum_of_cells(grid: Reply, name: Str) -> Int {
-  List.filled_by(grid.int_at("cells.size"), at => grid.int_at("cells.{at}.{name}")).sum()
+// The manager previews the batch, and tries to accept it.
+fn Crew.accept(self, batch: Str) -> Reply {
+  @manager.post("{batch}/accept", approval(@manager, batch))
+}
+
+// That figure of each cell in a page of the grid.
+fn of_cells(grid: Reply, name: Str) -> List<Int> {
+  List.filled_by(grid.int_at("cells.size"), at => grid.int_at("cells.{at}.{name}"))
 }
 
 test "accepting a batch gives a grid that adds up to the adjusted scale weight" with scenarios {
@@ -537,13 +545,13 @@ test "accepting a batch gives a grid that adds up to the adjusted scale weight" 
     crew = start_farm("ann")
     (batch, manager) = (crew.harvest(), crew.manager)
     expect manager.get("{batch}/grid").text_at("error") == "not_accepted"
-    expect manager.post("{batch}/accept", approval(manager, batch)).status() == 200
+    expect crew.accept(batch).status() == 200
     power_loss()
     start([])
 
     grid = manager.get("{batch}/grid")
-    expect (grid.int_at("total_kg"), sum_of_cells(grid, "kg")) == (1209, 1209)
-    expect (grid.int_at("harvested_area_m2"), sum_of_cells(grid, "area_m2")) == (1700, 1700)
+    expect (grid.int_at("total_kg"), of_cells(grid, "kg").sum()) == (1209, 1209)
+    expect (grid.int_at("harvested_area_m2"), of_cells(grid, "area_m2").sum()) == (1700, 1700)
     expect (grid.int_at("total_cells"), grid.int_at("kg_per_ha")) == (22, 7112)
 
     // The first 10 m square has 80 m² of the good pass and 20 m² of the poor one, and is 90 kg by
@@ -561,10 +569,10 @@ test "accepting a batch gives a grid that adds up to the adjusted scale weight" 
 
 // Accepts the batch, and returns that figure of each cell. Then reopens it.
 fn Crew.try_grid(self, batch: Str, name: Str) -> List<Int> {
-  expect @manager.post("{batch}/accept", approval(@manager, batch)).status() == 200
+  expect @accept(batch).status() == 200
   grid = @manager.get("{batch}/grid")
   expect @manager.post("{batch}/reopen", "").status() == 200
-  List.filled_by(grid.int_at("cells.size"), at => grid.int_at("cells.{at}.{name}"))
+  of_cells(grid, name)
 }
 
 test "correcting a log's delay moves its grain along the pass" with scenarios {
@@ -585,7 +593,7 @@ test "correcting a log's delay moves its grain along the pass" with scenarios {
     expect crew.try_grid(batch, "row") == List.filled_by(10, at => at + 3)
     expect manager.get("{batch}/readings?from=36").int_at("items.0.flow_kg_s") == 16
 
-    expect manager.patch(first_log(manager, batch), `{"delay_s":10}`).int_at("width_m") == 8
+    expect manager.patch(crew.log_at(batch, 0), `{"delay_s":10}`).int_at("width_m") == 8
     expect crew.try_grid(batch, "row") == List.filled_by(10, at => at + 2)
     expect crew.try_grid(batch, "kg") == List.filled(5, 80) + List.filled(5, 160)
     readings = manager.get("{batch}/readings?from=35")
@@ -600,7 +608,7 @@ test "correcting a log's width changes its ground, its yield and its overlaps" w
     crew.add_log(batch, "red", one_pass(5.0, 0, 1.0).csv(), width_m: 8, delay_s: 10)
     crew.add_log(batch, "green", one_pass(14.0, 600, 1.0).csv(), width_m: 8, delay_s: 10)
     _ = weigh(manager, batch, "A1", 1600, 14)
-    red = first_log(manager, batch)
+    red = crew.log_at(batch, 0)
     expect crew.try_grid(batch, "area_m2")[..2] == [80, 80]
 
     // Red's grain now grew on half the ground.
@@ -638,7 +646,7 @@ fn from_to(first: Int, last: Int) -> List<Int> {
 
 fn Crew.restore(self, batch: Str, numbers: [Int]) {
   body = json.object().put("readings", numbers).finish()
-  expect @manager.post("{first_log(@manager, batch)}/restore", body).status() == 200
+  expect @manager.post("{@log_at(batch, 0)}/restore", body).status() == 200
 }
 
 // The numbers of the readings that are discarded for that reason.
@@ -711,12 +719,19 @@ fn Crew.enter(self, batch: Str, number: Str, load: Load) {
   expect weigh_alone(@manager, batch, number, load).status() == 200
 }
 
-// Red and Green cut side by side, and log 1,020 and 1,224 kg. The loads that a machine cut alone
-// are A1 and on, and the mixed ones follow. Returns the batch's path.
-fn Crew.two_lanes(self, alone: [Load], mixed_kg: [Int]) -> Text {
+// Red and Green cut side by side with 10 m headers and no delay, and in their usual lanes they log
+// 1,020 and 1,224 kg. The loads that a machine cut alone are A1 and on, and the mixed ones follow.
+// Returns the batch's path.
+fn Crew.two_lanes(
+  self,
+  alone: [Load],
+  mixed_kg: [Int],
+  red: Track = lane(5.0, 20.0),
+  green: Track = lane(15.0, 24.0),
+) -> Text {
   batch = @open_batch()
-  @add_log(batch, "red", lane(5.0, 20.0).csv(), width_m: 10, delay_s: 0)
-  @add_log(batch, "green", lane(15.0, 24.0).csv(), width_m: 10, delay_s: 0)
+  @add_log(batch, "red", red.csv(), width_m: 10, delay_s: 0)
+  @add_log(batch, "green", green.csv(), width_m: 10, delay_s: 0)
   for at, load in alone { @enter(batch, "A{at + 1}", load) }
   for at, kg in mixed_kg {
     expect weigh(@manager, batch, "A{alone.size + at + 1}", kg, 14).status() == 200
@@ -751,7 +766,7 @@ test "a load that one machine cut alone puts its sensor right" with scenarios {
     expect (crew.area_m2(batch), crew.manager.get("{batch}/preview").int_at("kept")) == (2000, 90)
     readings = crew.manager.get("{batch}/readings").json_at("items")
 
-    crew.enter(batch, "A1", the_check())
+    crew.enter(batch, "A1", greens_load())
     expect crew.try_grid(batch, "kg") == List.filled(20, 102)
     expect (crew.area_m2(batch), crew.manager.get("{batch}/preview").int_at("kept")) == (2000, 90)
     expect crew.manager.get("{batch}/readings").json_at("items") == readings
@@ -768,7 +783,7 @@ test "a load that one machine cut alone puts its sensor right" with scenarios {
 test "a factor goes by the wet weight, however the machine's name is typed" with scenarios {
   with_server(() => {
     crew = start_farm("ann")
-    batch = crew.two_lanes([Load { ..the_check(), machine: " GREEN", moisture: 22.6 }], [1640])
+    batch = crew.two_lanes([Load { ..greens_load(), machine: " GREEN", moisture: 22.6 }], [1640])
     expect crew.factors(batch) == "red 1, green 0.833"
     expect crew.try_grid(batch, "kg") == List.filled(20, 100)
   })
@@ -792,12 +807,12 @@ test "every machine may have a span, and one may have several" with scenarios {
   with_server(() => {
     crew = start_farm("ann")
     reds = Load { net_kg: 200, machine: "red", from: "10:00:10", to: "10:00:20" }
-    both = crew.two_lanes([the_check(), reds], [2400])
+    both = crew.two_lanes([greens_load(), reds], [2400])
     expect crew.factors(both) == "red 1, green 0.833"
     expect crew.try_grid(both, "kg") == List.filled(20, 150)
 
     greens = Load { net_kg: 320, machine: "green", from: "10:00:30", to: "10:00:40" }
-    twice = crew.two_lanes([the_check(), greens], [1524])
+    twice = crew.two_lanes([greens_load(), greens], [1524])
     expect crew.factors(twice) == "red 1, green 1"
     expect crew.span_weights(twice, 1) == [(400, 480), (320, 240)]
     expect crew.try_grid(twice, "kg")[8..10] == [102, 122]
@@ -816,7 +831,7 @@ test "a span runs across a machine's logs, and the rest share a factor" with sce
     expect crew.span_weights(across, 0) == [(400, 400)]
     expect crew.try_grid(across, "kg") == List.filled(30, 102)
 
-    three = crew.two_lanes([Load { ..the_check(), machine: "red" }], [2660])
+    three = crew.two_lanes([Load { ..greens_load(), machine: "red" }], [2660])
     crew.add_log(three, "blue", lane(25.0, 24.0).csv(), width_m: 10, delay_s: 0)
     expect crew.factors(three) == "red 1, green 0.833, blue 0.833"
     expect crew.try_grid(three, "kg") == List.filled(30, 102)
@@ -827,13 +842,13 @@ test "a span never stops a log from being uploaded, corrected or removed" with s
   with_server(() => {
     crew = start_farm("ann")
     (batch, manager) = (crew.open_batch(), crew.manager)
-    crew.enter(batch, "A1", Load { ..the_check(), machine: "GREEN" })
+    crew.enter(batch, "A1", Load { ..greens_load(), machine: "GREEN" })
     expect crew.factors(batch) == "GREEN null"
     crew.add_log(batch, "green", lane(15.0, 24.0).csv(), width_m: 10, delay_s: 0)
     expect crew.factors(batch) == "green 0.833"
 
     // The span's last five readings now have no flow.
-    log = first_log(manager, batch)
+    log = crew.log_at(batch, 0)
     expect manager.patch(log, `{"delay_s":26}`).status() == 200
     expect crew.span_weights(batch, 0) == [(400, 360)]
     expect crew.operator.delete(log).status() == 204
@@ -843,7 +858,7 @@ test "a span never stops a log from being uploaded, corrected or removed" with s
 
 // Returns the code with which the batch is refused. The message has to quote `named`.
 fn Crew.refusal_naming(self, batch: Str, named: Str) -> Text {
-  refused = @manager.post("{batch}/accept", approval(@manager, batch))
+  refused = @accept(batch)
   expect refused.status() == 409 and refused.text_at("message").contains("\"{named}\"")
   expect @manager.get(batch).json_at("is_accepted") == "false"
   refused.text_at("error")
@@ -852,12 +867,12 @@ fn Crew.refusal_naming(self, batch: Str, named: Str) -> Text {
 test "a batch isn't accepted while a span has no logged grain" with scenarios {
   with_server(() => {
     crew = start_farm("ann")
-    batch = crew.two_lanes([Load { ..the_check(), machine: "gren" }], [1640])
+    batch = crew.two_lanes([Load { ..greens_load(), machine: "gren" }], [1640])
     expect crew.factors(batch) == "red null, green null, gren null"
     expect crew.refusal_naming(batch, "A1") == "empty_span"
 
     // That comes before an earlier machine's bad factor.
-    crew.enter(batch, "A3", Load { ..the_check(), machine: "red", net_kg: 4000 })
+    crew.enter(batch, "A3", Load { ..greens_load(), machine: "red", net_kg: 4000 })
     expect crew.factors(batch) == "red 10, green null, gren null"
     expect crew.refusal_naming(batch, "A1") == "empty_span"
 
@@ -871,19 +886,19 @@ test "a batch isn't accepted while a span has no logged grain" with scenarios {
 test "a batch with a span needs factors from 0.5 to 2" with scenarios {
   with_server(() => {
     crew = start_farm("ann")
-    alone = crew.two_lanes([the_check()], [])
+    alone = crew.two_lanes([greens_load()], [])
     expect crew.factors(alone) == "red -0.608, green 0.833"
     expect crew.refusal_naming(alone, "red") == "bad_factor"
 
-    batch = crew.two_lanes([Load { ..the_check(), net_kg: 239 }], [1640])
+    batch = crew.two_lanes([Load { ..greens_load(), net_kg: 239 }], [1640])
     expect crew.refusal_naming(batch, "green") == "bad_factor"
-    crew.enter(batch, "A1", Load { ..the_check(), net_kg: 240 })
+    crew.enter(batch, "A1", Load { ..greens_load(), net_kg: 240 })
     expect crew.factors(batch) == "red 1.243, green 0.5"
     cells = crew.try_grid(batch, "kg")
     expect cells.sum() == 1880 and cells[8..10] == [127, 61]
 
     // Red's is 2.0004, and it's named before Green's.
-    crew.enter(batch, "A1", Load { ..the_check(), net_kg: 232 })
+    crew.enter(batch, "A1", Load { ..greens_load(), net_kg: 232 })
     _ = weigh(crew.manager, batch, "A2", 2400, 14)
     expect crew.factors(batch) == "red 2, green 0.483"
     expect crew.refusal_naming(batch, "red") == "bad_factor"
@@ -904,10 +919,7 @@ test "a machine that logged no grain needs no factor, but a vanishing flow gets 
   with_server(() => {
     crew = start_farm("ann")
     for flow in [0.0, 1.0e-320] {
-      batch = crew.open_batch()
-      crew.add_log(batch, "red", lane(5.0, flow).csv(), width_m: 10, delay_s: 0)
-      crew.add_log(batch, "green", lane(15.0, 24.0).csv(), width_m: 10, delay_s: 0)
-      crew.enter(batch, "A1", the_check())
+      batch = crew.two_lanes([greens_load()], [], red: lane(5.0, flow))
       expect crew.factors(batch) == "red null, green 0.833"
       if flow == 0.0 {
         expect crew.try_grid(batch, "kg") == List.filled(10, 40)
@@ -947,11 +959,6 @@ test "each log lists the grain that it logged, counted and rounded as the previe
 
 fn Crew.shares(self, batch: Str) -> Text { of_logs(@manager, batch, "net_kg") }
 
-// The path of the log at that place in the list.
-fn Crew.log_at(self, batch: Str, at: Int) -> Text {
-  "{batch}/logs/{@manager.get("{batch}/logs").text_at("items.{at}.id")}"
-}
-
 test "the logs share the weight as it was weighed, whatever is filtered, restored or accepted"
     with scenarios {
   with_server(() => {
@@ -969,7 +976,7 @@ test "the logs share the weight as it was weighed, whatever is filtered, restore
 
     crew.restore(batch, [1])
     expect crew.shares(batch) == "927, 1113"
-    expect manager.post("{batch}/accept", approval(manager, batch)).status() == 200
+    expect crew.accept(batch).status() == 200
     expect crew.shares(batch) == "927, 1113"
     expect of_logs(manager, batch, "logged_kg") == "1020, 1224"
   })
@@ -978,15 +985,15 @@ test "the logs share the weight as it was weighed, whatever is filtered, restore
 test "a log's share goes by its machine's factor" with scenarios {
   with_server(() => {
     crew = start_farm("ann")
-    checked = crew.two_lanes([the_check()], [1640])
+    checked = crew.two_lanes([greens_load()], [1640])
     expect crew.shares(checked) == "1020, 1020"
     expect of_logs(crew.manager, checked, "logged_kg") == "1020, 1224"
 
     reds = Load { net_kg: 200, machine: "red", from: "10:00:10", to: "10:00:20" }
-    expect crew.shares(crew.two_lanes([the_check(), reds], [2400])) == "1500, 1500"
-    expect crew.shares(crew.two_lanes([the_check(), reds], [2401])) == "1501, 1500"
+    expect crew.shares(crew.two_lanes([greens_load(), reds], [2400])) == "1500, 1500"
+    expect crew.shares(crew.two_lanes([greens_load(), reds], [2401])) == "1501, 1500"
 
-    three = crew.two_lanes([the_check()], [2150])
+    three = crew.two_lanes([greens_load()], [2150])
     crew.add_log(three, "Red", lane(25.0, 10.0).a_minute_later().csv(), width_m: 10, delay_s: 0)
     expect crew.shares(three) == "1020, 1020, 510"
     expect crew.manager.delete(crew.log_at(three, 2)).status() == 204
@@ -997,8 +1004,8 @@ test "a log's share goes by its machine's factor" with scenarios {
 test "the logs have no shares with a bad factor, an empty span or no grain" with scenarios {
   with_server(() => {
     crew = start_farm("ann")
-    misspelled = Load { ..the_check(), machine: "gren" }
-    for batch in [crew.two_lanes([the_check()], []), crew.two_lanes([misspelled], [1640])] {
+    misspelled = Load { ..greens_load(), machine: "gren" }
+    for batch in [crew.two_lanes([greens_load()], []), crew.two_lanes([misspelled], [1640])] {
       expect crew.shares(batch) == "null, null"
       expect of_logs(crew.manager, batch, "logged_kg") == "1020, 1224"
     }
@@ -1071,21 +1078,10 @@ test "a flow is found across a gap of 5 s, but not of 6 s" with scenarios {
   })
 }
 
-// Red's lane is whole, and Green's beside it has these rows. Returns the batch's path.
-fn Crew.with_greens_rows(self, green: Track, alone: Load, mixed_kg: Int) -> Text {
-  batch = @open_batch()
-  red = lane(5.0, 20.0, rows: green.rows[green.rows.size - 1].second + 1)
-  @add_log(batch, "red", red.csv(), width_m: 10, delay_s: 0)
-  @add_log(batch, "green", green.csv(), width_m: 10, delay_s: 0)
-  @enter(batch, "A1", alone)
-  _ = weigh(@manager, batch, "A2", mixed_kg, 14)
-  batch
-}
-
 test "rows that are lost from a span stop the shares and the acceptance" with scenarios {
   with_server(() => {
     crew = start_farm("ann")
-    batch = crew.with_greens_rows(lane(15.0, 24.0).lacking(8, from: 15), the_check(), 1640)
+    batch = crew.two_lanes([greens_load()], [1640], green: lane(15.0, 24.0).lacking(8, from: 15))
     expect crew.shares(batch) == "null, null"
     expect crew.refusal_naming(batch, "A1") == "broken_span"
     expect crew.factors(batch) == "red 0.595, green 1.389"
@@ -1099,7 +1095,7 @@ test "rows that are lost from a span stop the shares and the acceptance" with sc
 test "rows that are lost in the delay after a span break it too" with scenarios {
   with_server(() => {
     crew = start_farm("ann")
-    batch = crew.with_greens_rows(lane(15.0, 24.0).lacking(8, from: 33), the_check(), 1640)
+    batch = crew.two_lanes([greens_load()], [1640], green: lane(15.0, 24.0).lacking(8, from: 33))
     expect crew.shares(batch) == "1180, 860"
     _ = crew.manager.patch(crew.log_at(batch, 1), `{"delay_s":12}`)
     expect crew.shares(batch) == "null, null"
@@ -1115,7 +1111,8 @@ test "a span may lose 2% of its length, and any time in which no grain flowed" w
     var green = lane(15.0, 20.0, rows: 601)
     for second in [99, 107] { green.rows[second].flow = flow_around }
     load = Load { net_kg: 6000, machine: "green", from: "10:00:00", to: "10:05:00" }
-    batch = crew.with_greens_rows(green.lacking(lost_rows, from: 100), load, 18_000)
+    red = lane(5.0, 20.0, rows: 601)
+    batch = crew.two_lanes([load], [18_000], red, green.lacking(lost_rows, from: 100))
     expect crew.shares(batch) == shares
     if shares == "null, null" {
       expect crew.refusal_naming(batch, "A1") == "broken_span"
@@ -1129,11 +1126,11 @@ test "a broken span is named by its first ticket, after an empty span and before
     with scenarios {
   with_server(() => {
     crew = start_farm("ann")
-    batch = crew.with_greens_rows(lane(15.0, 24.0).lacking(8, from: 15), the_check(), 9000)
-    crew.enter(batch, "A0", Load { ..the_check(), net_kg: 20 })
+    batch = crew.two_lanes([greens_load()], [9000], green: lane(15.0, 24.0).lacking(8, from: 15))
+    crew.enter(batch, "A0", Load { ..greens_load(), net_kg: 20 })
     expect crew.factors(batch) == "red 7.76, green 1.458"
     expect crew.refusal_naming(batch, "A1") == "broken_span"
-    crew.enter(batch, "A3", Load { ..the_check(), machine: "gren" })
+    crew.enter(batch, "A3", Load { ..greens_load(), machine: "gren" })
     expect crew.refusal_naming(batch, "A3") == "empty_span"
   })
 }
@@ -1277,7 +1274,7 @@ test "a log may repeat a column that's ignored, but not one that's read" with sc
 test "an operator isn't shown the shares" with scenarios {
   with_server(() => {
     crew = start_farm("ann")
-    batch = crew.two_lanes([the_check()], [1640])
+    batch = crew.two_lanes([greens_load()], [1640])
     expect of_logs(crew.operator, batch, "logged_kg") == "1020, 1224"
     expect not crew.operator.get("{batch}/logs").body.contains("net_kg")
   })
@@ -1289,7 +1286,7 @@ test "only the list of logs has their weights" with scenarios {
     (batch, manager) = (crew.open_batch(), crew.manager)
     uploaded = upload(manager, batch, "red", one_pass(4.0, 0, 1.0).csv(), width_m: 8, delay_s: 10)
     _ = weigh(manager, batch, "A1", 900, 14)
-    log = first_log(manager, batch)
+    log = crew.log_at(batch, 0)
     expect not uploaded.body.contains("_kg")
     expect manager.get("{batch}/logs").json_at("items.0")
       == uploaded.body.replace("}", `,"logged_kg":800,"net_kg":900}`)
@@ -1302,7 +1299,7 @@ test "a batch needs tickets and grain, and has to be as it was previewed" with s
   with_server(() => {
     crew = start_farm("ann")
     (batch, manager) = (crew.open_batch(), crew.manager)
-    expect manager.post("{batch}/accept", approval(manager, batch)).text_at("error") == "no_tickets"
+    expect crew.accept(batch).text_at("error") == "no_tickets"
     _ = weigh(manager, batch, "A1", 1000, 14)
     previewed = approval(manager, batch)
     expect manager.post("{batch}/accept", previewed).text_at("error") == "no_grain"
@@ -1315,7 +1312,7 @@ test "an accepted batch can't change until it's reopened" with scenarios {
   with_server(() => {
     crew = start_farm("ann")
     (batch, manager) = (crew.harvest(), crew.manager)
-    (log, previewed) = (first_log(manager, batch), approval(manager, batch))
+    (log, previewed) = (crew.log_at(batch, 0), approval(manager, batch))
     _ = manager.post("{batch}/accept", previewed)
     refused = [
       manager.post("{batch}/accept", previewed),
@@ -1337,9 +1334,9 @@ test "an accepted batch can't change until it's reopened" with scenarios {
 
     _ = manager.post("{log}/restore", `{"readings":[108]}`)
     _ = weigh(manager, batch, "A2", 100, 14)
-    _ = manager.post("{batch}/accept", approval(manager, batch))
+    _ = crew.accept(batch)
     grid = manager.get("{batch}/grid")
-    expect (sum_of_cells(grid, "kg"), sum_of_cells(grid, "area_m2")) == (1309, 1716)
+    expect (of_cells(grid, "kg").sum(), of_cells(grid, "area_m2").sum()) == (1309, 1716)
   })
 }
 
@@ -1397,7 +1394,7 @@ test "of three overlapping spans at the same moment, one is kept" with scenarios
     crew = start_farm("ann")
     batch = crew.open_batch()
     statuses = simulate(only: [], () => tasks.map_index(3, at => {
-      weigh_alone(crew.manager, batch, "A{at}", Load { ..the_check(), from: "10:00:1{at}" })
+      weigh_alone(crew.manager, batch, "A{at}", Load { ..greens_load(), from: "10:00:1{at}" })
         .status()
     }))
 
@@ -1431,7 +1428,7 @@ test "whatever fails, what was acknowledged is kept, and a retry does nothing tw
     (log, retried) = upload_and_accept(crew, batch)
     expect (log.status(), retried.status()) == (201, 200)
     grid = manager.get("{batch}/grid")
-    expect (sum_of_cells(grid, "kg"), sum_of_cells(grid, "area_m2")) == (1000, 800)
+    expect (of_cells(grid, "kg").sum(), of_cells(grid, "area_m2").sum()) == (1000, 800)
   })
 }
 
@@ -1503,7 +1500,7 @@ test "an operator can't tell what tickets a batch was accepted with" with scenar
   with_server(() => {
     crew = start_farm("ann")
     (batch, manager) = (crew.harvest(), crew.manager)
-    expect manager.post("{batch}/accept", approval(manager, batch)).status() == 200
+    expect crew.accept(batch).status() == 200
     before = crew.seen_by_operator(batch)
     var totals: List<Int> = [manager.get("{batch}/grid").int_at("total_kg")]
 
@@ -1518,7 +1515,7 @@ test "an operator can't tell what tickets a batch was accepted with" with scenar
         else => manager.delete("{batch}/tickets/ann-1")
       }
 
-      expect manager.post("{batch}/accept", approval(manager, batch)).status() == 200
+      expect crew.accept(batch).status() == 200
       expect crew.seen_by_operator(batch) == before
       totals.push(manager.get("{batch}/grid").int_at("total_kg"))
     }
@@ -1544,10 +1541,10 @@ fn set_up_customer(name: Str) -> Customer {
     upload(operator, batch, "{name}-blue", one_pass(40.0, 0, 1.0).csv(), width_m: 8, delay_s: 10)
   _ = operator.delete("{batch}/logs/{blue.text_at("id")}")
 
-  log = first_log(manager, batch)
+  log = crew.log_at(batch, 0)
   for action in ["restore", "unrestore"] { _ = manager.post("{log}/{action}", `{"readings":[50]}`) }
   _ = manager.get("{batch}/readings?log={log.cut_last('/').1 else ""}")
-  _ = manager.post("{batch}/accept", approval(manager, batch))
+  _ = crew.accept(batch)
   _ = manager.get("{batch}/grid")
   _ = manager.post("{batch}/reopen", "")
   Customer {
