@@ -4,39 +4,19 @@ import math { pi }
 import tasks
 import server/access_test { Customer }
 import server/request_search
-import server/scenarios { Reply, TestClient, anonymous, as_user, kill, power_loss, start, wait }
+import server/scenarios { Reply, anonymous, kill, power_loss, start, wait }
 import ./harvest/cleaning
 import ./harvest/drive { Combine, one_pass }
 import ./harvest/ground
 import ./harvest/log_file
 import ./harvest/track
-import ./scenes/tracks { Row, Track, lane }
-
-fn with_server(scenario: fn()) { scenarios.run(main, scenario) }
-
-fn sign_up(name: Str) -> TestClient {
-  as_user(name).with_login(anonymous().post("/join", "name={name}&password={name}+password", :form))
+import ./scenes/crew {
+  Crew, Load, approval, batch_body, discarded_by, from_to, greens_load, hire, invite, of_cells,
+  of_logs, sign_up, start_farm, upload, weigh, weigh_alone,
 }
+import ./scenes/tracks { Track, lane, parked_at, with_columns }
 
-// `farm` is the farm's path.
-data Crew { manager: TestClient, operator: TestClient, farm: Text }
-
-// Returns the body with which someone accepts the invitation.
-fn invite(manager: TestClient, farm: Str, role: Str) -> Text {
-  manager.post("{farm}/invitations", json.object().put("role", role).finish()).body
-}
-
-fn hire(manager: TestClient, farm: Str, person: TestClient, role: Str) {
-  expect person.post("{farm}/people", invite(manager, farm, role)).text_at("role") == role
-}
-
-fn start_farm(name: Str) -> Crew {
-  (manager, operator) = (sign_up(name), sign_up("{name}-driver"))
-  created = manager.post("/farms", json.object().put("name", "{name} farm").finish())
-  farm = "/farms/{created.text_at("id")}"
-  hire(manager, farm, operator, "operator")
-  Crew { manager, operator, farm }
-}
+pub fn with_server(scenario: fn()) { scenarios.run(main, scenario) }
 
 test "whoever starts a farm is its manager" with scenarios {
   with_server(() => {
@@ -82,12 +62,6 @@ test "an invitation works once, for a week, and not after someone has left" with
   })
 }
 
-// Returns the field's id. It lies where the simulated combine drives.
-fn Crew.add_field(self) -> Text {
-  body = json.object().put("name", "{@manager.name} field").put("latitude", 52).put("longitude", 1)
-  @manager.post("{@farm}/fields", body.finish()).text_at("id")
-}
-
 test "a manager adds and removes fields, and operators see them" with scenarios {
   with_server(() => {
     crew = start_farm("ann")
@@ -98,17 +72,6 @@ test "a manager adds and removes fields, and operators see them" with scenarios 
     expect crew.manager.delete("{fields}/{field}").status() == 204
     expect crew.manager.get(fields).int_at("items.size") == 0
   })
-}
-
-fn batch_body(field: Str, season: Str) -> Text {
-  settings = json.object().put("standard_moisture_percent", 14)
-  json.object().put("field", field).put("season", season).object("settings", settings).finish()
-}
-
-// Returns the path of a new batch, in a new field.
-fn Crew.open_batch(self) -> Text {
-  created = @manager.post("{@farm}/batches", batch_body(@add_field(), "2026"))
-  "{@farm}/batches/{created.text_at("id")}"
 }
 
 test "a field has one batch for each season, and stays while it has any" with scenarios {
@@ -134,23 +97,6 @@ test "a change of settings keeps the rest, and makes a new revision" with scenar
     changed = crew.manager.patch(settings, `{"filters":{"pass_end_s":1}}`)
     expect changed.int_at("settings.filters.pass_start_s") == 5 and changed.int_at("revision") == 3
   })
-}
-
-fn upload(
-  client: TestClient,
-  batch: Str,
-  machine: Str,
-  file: Str,
-  width_m: F64,
-  delay_s: Int,
-) -> Reply {
-  query = "machine={machine.percent_encode()}&width_m={width_m}&delay_s={delay_s}"
-  client.post("{batch}/logs?{query}", file, :text)
-}
-
-// The operator uploads a log, which has to be taken.
-fn Crew.add_log(self, batch: Str, machine: Str, file: Str, width_m: F64, delay_s: Int) {
-  expect upload(@operator, batch, machine, file, width_m, delay_s).status() == 201
 }
 
 test "an operator uploads a log once, and can take back only their own" with scenarios {
@@ -223,12 +169,6 @@ test "an upload is taken just if it has no name that would be ignored" (slips: [
   })
 }
 
-// The file of a combine that stands still, with a row at each of these seconds past 10:00.
-fn parked_at(seconds: [Str]) -> Text {
-  rows = seconds.map(second => "2026-08-01T10:00:{second}Z,52,1,8\n").join("")
-  "time,latitude,longitude,flow_kg_s\n{rows}"
-}
-
 test "a log's seconds are counted from its first row, to the nearest" with scenarios {
   with_server(() => {
     crew = start_farm("ann")
@@ -268,11 +208,6 @@ test "two logs of a machine are for the same time if they share a second" with s
   })
 }
 
-fn weigh(client: TestClient, batch: Str, number: Str, net_kg: Int, moisture: Int) -> Reply {
-  body = json.object().put("net_kg", net_kg).put("moisture_percent", moisture)
-  client.put("{batch}/tickets/{number}", body.finish())
-}
-
 test "a ticket that's entered twice counts once" with scenarios {
   with_server(() => {
     crew = start_farm("ann")
@@ -309,30 +244,6 @@ test "a ticket that's retyped with other capitals or spaces is refused" with sce
     expect manager.delete("{batch}/tickets/A1").status() == 204
     expect weigh(manager, batch, "a1", 800, 14).status() == 200
   })
-}
-
-// A load that one machine cut alone. The times are in UTC.
-data Load {
-  net_kg: Int,
-  machine: Text,
-  from: Text,
-  to: Text,
-  moisture: F64 = 14.0,
-  day: Text = "2026-08-01",
-}
-
-// Green logs 480 kg in this span of `two_lanes`, so its sensor reads a fifth too high.
-fn greens_load() -> Load {
-  Load { net_kg: 400, machine: "green", from: "10:00:10", to: "10:00:30" }
-}
-
-fn weigh_alone(client: TestClient, batch: Str, number: Str, load: Load) -> Reply {
-  weight = json.object().put("net_kg", load.net_kg).put("moisture_percent", load.moisture)
-  body = weight
-    .put("machine", load.machine)
-    .put("from", "{load.day}T{load.from}Z")
-    .put("to", "{load.day}T{load.to}Z")
-  client.put("{batch}/tickets/{number}", body.finish())
 }
 
 fn span_at(reply: Reply, prefix: Str) -> List<Text> {
@@ -409,40 +320,6 @@ test "one machine's spans can't overlap" with scenarios {
   })
 }
 
-// Red cuts up the field and back, and Green later drives up Red's first pass. That's 1,600 m², and
-// 100 m² for the turn's half circle, where enough grain trickles in to count. Returns the batch's
-// path.
-fn Crew.harvest(self) -> Text {
-  batch = @open_batch()
-  var red = one_pass(4.0, 0, 1.0)
-  red.turn(1.0)
-  red.cut(50, 0.5)
-  red.cut(5, 0.0)
-  @add_log(batch, "{@manager.name}-red", red.csv(), width_m: 8, delay_s: 10)
-  var green = Combine(4.0, 0.0)
-  green.start_second = 600
-  green.cut(20, 0.0)
-  @add_log(batch, "{@manager.name}-green", green.csv(), width_m: 8, delay_s: 10)
-  expect weigh(@manager, batch, "{@manager.name}-1", 1300, 20).status() == 200
-  batch
-}
-
-// All that Red cut in `harvest`.
-fn Crew.reds_load(self) -> Load {
-  Load {
-    net_kg: 1300,
-    machine: "{@manager.name}-red",
-    from: "17:00:00",
-    to: "18:00:00",
-    day: "2026-07-25",
-  }
-}
-
-fn discarded_by(preview: Reply, reason: cleaning.Reason) -> Int {
-  expect preview.text_at("filters.{Int(reason)}.reason") == reason.name
-  preview.int_at("filters.{Int(reason)}.discarded")
-}
-
 test "a manager previews what each filter removes, and tries other settings" with scenarios {
   with_server(() => {
     crew = start_farm("ann")
@@ -478,11 +355,6 @@ test "every discarded reading is listed with its reason" with scenarios {
     expect manager.get("{batch}/readings?from=999").int_at("items.size") == 0
     expect manager.get("{batch}/readings?log={turns.text_at("items.0.log")}").int_at("total") == 122
   })
-}
-
-// The path of the log at that place in the list.
-fn Crew.log_at(self, batch: Str, at: Int) -> Text {
-  "{batch}/logs/{@manager.get("{batch}/logs").text_at("items.{at}.id")}"
 }
 
 test "a restored reading keeps its reason, and can be discarded again" with scenarios {
@@ -525,21 +397,6 @@ test "every reading of a batch can be restored, whatever its reason" with scenar
   })
 }
 
-// Returns the body that accepts the batch as it is now.
-fn approval(manager: TestClient, batch: Str) -> Text {
-  json.object().put("revision", manager.get("{batch}/preview").int_at("revision")).finish()
-}
-
-// The manager previews the batch, and tries to accept it.
-fn Crew.accept(self, batch: Str) -> Reply {
-  @manager.post("{batch}/accept", approval(@manager, batch))
-}
-
-// That figure of each cell in a page of the grid.
-fn of_cells(grid: Reply, name: Str) -> List<Int> {
-  List.filled_by(grid.int_at("cells.size"), at => grid.int_at("cells.{at}.{name}"))
-}
-
 test "accepting a batch gives a grid that adds up to the adjusted scale weight" with scenarios {
   with_server(() => {
     crew = start_farm("ann")
@@ -565,14 +422,6 @@ test "accepting a batch gives a grid that adds up to the adjusted scale weight" 
     expect (page.json_at("cells.1.latitude"), page.json_at("cells.1.longitude"))
       == ("52.0004044", "1.0002184")
   })
-}
-
-// Accepts the batch, and returns that figure of each cell. Then reopens it.
-fn Crew.try_grid(self, batch: Str, name: Str) -> List<Int> {
-  expect @accept(batch).status() == 200
-  grid = @manager.get("{batch}/grid")
-  expect @manager.post("{batch}/reopen", "").status() == 200
-  of_cells(grid, name)
 }
 
 test "correcting a log's delay moves its grain along the pass" with scenarios {
@@ -633,28 +482,6 @@ fn Crew.cut_by_8_m_header(self, driven: Track) -> Text {
   batch
 }
 
-// The batch's harvested area, on which its preview and its grid have to agree.
-fn Crew.area_m2(self, batch: Str) -> Int {
-  previewed = @manager.get("{batch}/preview").int_at("harvested_area_m2")
-  expect @try_grid(batch, "area_m2").sum() == previewed
-  previewed
-}
-
-fn from_to(first: Int, last: Int) -> List<Int> {
-  List.filled_by(last - first + 1, at => first + at)
-}
-
-fn Crew.restore(self, batch: Str, numbers: [Int]) {
-  body = json.object().put("readings", numbers).finish()
-  expect @manager.post("{@log_at(batch, 0)}/restore", body).status() == 200
-}
-
-// The numbers of the readings that are discarded for that reason.
-fn Crew.discarded_as(self, batch: Str, reason: cleaning.Reason) -> List<Int> {
-  found = @manager.get("{batch}/readings?status=discarded&reason={reason.name}")
-  List.filled_by(found.int_at("total"), at => found.int_at("items.{at}.number"))
-}
-
 test "the delay is 12 s unless it's given" with scenarios {
   with_server(() => {
     crew = start_farm("ann")
@@ -713,31 +540,6 @@ test "a bend is harvested if it's in the crop" with scenarios {
     expect crew.area_m2(batch) == 1852
     expect crew.area_m2(crew.cut_by_8_m_header(there_and_back(0.2))) == 1600
   })
-}
-
-fn Crew.enter(self, batch: Str, number: Str, load: Load) {
-  expect weigh_alone(@manager, batch, number, load).status() == 200
-}
-
-// Red and Green cut side by side with 10 m headers and no delay, and in their usual lanes they log
-// 1,020 and 1,224 kg. The loads that a machine cut alone are A1 and on, and the mixed ones follow.
-// Returns the batch's path.
-fn Crew.two_lanes(
-  self,
-  alone: [Load],
-  mixed_kg: [Int],
-  red: Track = lane(5.0, 20.0),
-  green: Track = lane(15.0, 24.0),
-) -> Text {
-  batch = @open_batch()
-  @add_log(batch, "red", red.csv(), width_m: 10, delay_s: 0)
-  @add_log(batch, "green", green.csv(), width_m: 10, delay_s: 0)
-  for at, load in alone { @enter(batch, "A{at + 1}", load) }
-  for at, kg in mixed_kg {
-    expect weigh(@manager, batch, "A{alone.size + at + 1}", kg, 14).status() == 200
-  }
-
-  batch
 }
 
 // Each machine's name and factor, as in "red 1, green 0.833".
@@ -930,13 +732,6 @@ test "a machine that logged no grain needs no factor, but a vanishing flow gets 
   })
 }
 
-// That figure of each of the batch's logs, as in "1020, 1224".
-fn of_logs(client: TestClient, batch: Str, name: Str) -> Text {
-  logs = client.get("{batch}/logs")
-  expect logs.status() == 200
-  List.filled_by(logs.int_at("items.size"), at => logs.json_at("items.{at}.{name}")).join(", ")
-}
-
 test "each log lists the grain that it logged, counted and rounded as the preview's is"
     with scenarios {
   with_server(() => {
@@ -956,8 +751,6 @@ test "each log lists the grain that it logged, counted and rounded as the previe
     }
   })
 }
-
-fn Crew.shares(self, batch: Str) -> Text { of_logs(@manager, batch, "net_kg") }
 
 test "the logs share the weight as it was weighed, whatever is filtered, restored or accepted"
     with scenarios {
@@ -1133,16 +926,6 @@ test "a broken span is named by its first ticket, after an empty span and before
     crew.enter(batch, "A3", Load { ..greens_load(), machine: "gren" })
     expect crew.refusal_naming(batch, "A3") == "empty_span"
   })
-}
-
-// Adds columns to a file. `cells_in` is given each row's number, from 1.
-fn with_columns(file: Str, names: Str, cells_in: fn(Int) -> Text) -> Text {
-  var wider = ""
-  for row, line in file.lines() {
-    wider.add("{line},{if row == 0 { names } else { cells_in(row) }}\n")
-  }
-
-  wider
 }
 
 fn is_refused_as_copy(reply: Reply, machine: Str) -> Bool {

@@ -47,3 +47,19 @@ pub fn Track.csv(self) -> Text {
 
   file
 }
+
+// The file of a combine that stands still, with a row at each of these seconds past 10:00.
+pub fn parked_at(seconds: [Str]) -> Text {
+  rows = seconds.map(second => "2026-08-01T10:00:{second}Z,52,1,8\n").join("")
+  "time,latitude,longitude,flow_kg_s\n{rows}"
+}
+
+// Adds columns to a file. `cells_in` is given each row's number, from 1.
+pub fn with_columns(file: Str, names: Str, cells_in: fn(Int) -> Text) -> Text {
+  var wider = ""
+  for row, line in file.lines() {
+    wider.add("{line},{if row == 0 { names } else { cells_in(row) }}\n")
+  }
+
+  wider
+}
