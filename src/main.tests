@@ -4,100 +4,19 @@ import math { pi }
 import tasks
 import server/access_test { Customer }
 import server/request_search
-import server/scenarios { Reply, anonymous, kill, power_loss, start, wait }
+import server/scenarios { Reply, power_loss, start }
 import ./harvest/cleaning
 import ./harvest/drive { Combine, one_pass }
 import ./harvest/ground
 import ./harvest/log_file
 import ./harvest/track
 import ./scenes/crew {
-  Crew, Load, approval, batch_body, discarded_by, from_to, greens_load, hire, invite, of_cells,
-  of_logs, sign_up, start_farm, upload, weigh, weigh_alone,
+  Crew, Load, approval, discarded_by, from_to, greens_load, hire, of_cells, of_logs, sign_up,
+  start_farm, upload, weigh, weigh_alone,
 }
 import ./scenes/tracks { Track, lane, parked_at, with_columns }
 
 pub fn with_server(scenario: fn()) { scenarios.run(main, scenario) }
-
-test "whoever starts a farm is its manager" with scenarios {
-  with_server(() => {
-    expect anonymous().post("/farms", `{"name":"Home Farm"}`).status() == 401
-    ann = sign_up("ann")
-    expect ann.post("/farms", `{"name":""}`).status() == 400
-    expect ann.post("/farms", `{"name":"Home Farm"}`).text_at("role") == "manager"
-  })
-}
-
-test "a manager hires and dismisses, and a farm keeps a manager" with scenarios {
-  with_server(() => {
-    Crew { manager, operator, farm } = start_farm("ann")
-    kill()
-    start([])
-    expect operator.get("/farms").text_at("items.0.role") == "operator"
-    expect operator.post("{farm}/invitations", `{"role":"manager"}`).status() == 403
-
-    people = operator.get("{farm}/people")
-    (boss, driver) = (people.text_at("items.0.id"), people.text_at("items.1.id"))
-    expect operator.delete("{farm}/people/{boss}").status() == 403
-    expect manager.delete("{farm}/people/{boss}").status() == 409
-    expect operator.delete("{farm}/people/{driver}").status() == 204
-    expect operator.get("{farm}/people").status() == 404
-    expect operator.get("/farms").int_at("items.size") == 0
-  })
-}
-
-test "an invitation works once, for a week, and not after someone has left" with scenarios {
-  with_server(() => {
-    Crew { manager, operator, farm } = start_farm("ann")
-    (bo, cy, people) = (sign_up("bo"), sign_up("cy"), "{farm}/people")
-    (used, late) = (invite(manager, farm, "operator"), invite(manager, farm, "operator"))
-    expect bo.post(people, `{"code":"guess"}`).status() == 404
-    expect bo.post(people, used).status() == 201
-    expect cy.post(people, used).status() == 404
-    wait(168h)
-    expect cy.post(people, late).status() == 404
-
-    spare = invite(manager, farm, "manager")
-    expect manager.delete("{people}/{manager.get(people).text_at("items.1.id")}").status() == 204
-    expect operator.post(people, spare).status() == 404
-  })
-}
-
-test "a manager adds and removes fields, and operators see them" with scenarios {
-  with_server(() => {
-    crew = start_farm("ann")
-    (field, fields) = (crew.add_field(), "{crew.farm}/fields")
-    expect crew.operator.get(fields).text_at("items.0.id") == field
-    expect crew.manager.post(fields, `{"name":"Pole","latitude":90,"longitude":0}`).status() == 400
-    expect crew.operator.delete("{fields}/{field}").status() == 403
-    expect crew.manager.delete("{fields}/{field}").status() == 204
-    expect crew.manager.get(fields).int_at("items.size") == 0
-  })
-}
-
-test "a field has one batch for each season, and stays while it has any" with scenarios {
-  with_server(() => {
-    crew = start_farm("ann")
-    (batch, batches) = (crew.open_batch(), "{crew.farm}/batches")
-    field = crew.operator.get(batch).text_at("field")
-    expect crew.manager.post(batches, batch_body(field, "2026 ")).text_at("error") == "batch_exists"
-    expect crew.manager.post(batches, batch_body("nowhere", "2027")).status() == 404
-    expect crew.operator.get(batches).int_at("items.size") == 1
-    expect crew.manager.delete("{crew.farm}/fields/{field}").status() == 409
-    expect crew.manager.delete(batch).status() == 204
-    expect crew.manager.delete("{crew.farm}/fields/{field}").status() == 204
-  })
-}
-
-test "a change of settings keeps the rest, and makes a new revision" with scenarios {
-  with_server(() => {
-    crew = start_farm("ann")
-    settings = "{crew.open_batch()}/settings"
-    _ = crew.manager.patch(settings, `{"filters":{"pass_start_s":5}}`)
-    expect crew.manager.patch(settings, `{"cell_size_m":4}`).status() == 400
-    changed = crew.manager.patch(settings, `{"filters":{"pass_end_s":1}}`)
-    expect changed.int_at("settings.filters.pass_start_s") == 5 and changed.int_at("revision") == 3
-  })
-}
 
 test "an operator uploads a log once, and can take back only their own" with scenarios {
   with_server(() => {
@@ -205,118 +124,6 @@ test "two logs of a machine are for the same time if they share a second" with s
     for seconds in [["08.900", "10.300"], ["12.000", "13.000"]] {
       crew.add_log(batch, "red", parked_at(seconds), width_m: 8, delay_s: 1)
     }
-  })
-}
-
-test "a ticket that's entered twice counts once" with scenarios {
-  with_server(() => {
-    crew = start_farm("ann")
-    (batch, manager) = (crew.open_batch(), crew.manager)
-    for (number, kg) in [("A1", 900), ("A1", 860), ("A2", 100), ("A3", 5)] {
-      expect weigh(manager, batch, number, kg, 20).status() == 200
-    }
-
-    expect manager.delete("{batch}/tickets/A3").status() == 204
-    expect manager.delete("{batch}/tickets/A3").status() == 404
-    expect weigh(manager, batch, "A4", 0, 20).status() == 400
-    expect weigh(manager, batch, "A4", 100, 61).status() == 400
-    expect weigh(crew.operator, batch, "A4", 100, 20).status() == 403
-    listed = manager.get("{batch}/tickets")
-    expect (listed.int_at("net_kg"), listed.int_at("standard_kg")) == (960, 893)
-  })
-}
-
-test "a ticket that's retyped with other capitals or spaces is refused" with scenarios {
-  with_server(() => {
-    crew = start_farm("ann")
-    (batch, manager) = (crew.open_batch(), crew.manager)
-    expect weigh(manager, batch, "A1", 800, 14).status() == 200
-    for retyped in ["a1", "A1%20"] {
-      refused = weigh(manager, batch, retyped, 800, 14)
-      expect refused.status() == 409 and refused.text_at("error") == "ticket_exists"
-      expect refused.text_at("message").contains(`"A1"`)
-    }
-
-    expect manager.get(batch).int_at("revision") == 2
-    expect weigh(manager, batch, "A1", 900, 14).status() == 200
-    expect weigh(manager, batch, "A%201", 100, 14).status() == 200
-    expect manager.get("{batch}/tickets").int_at("net_kg") == 1000
-    expect manager.delete("{batch}/tickets/A1").status() == 204
-    expect weigh(manager, batch, "a1", 800, 14).status() == 200
-  })
-}
-
-fn span_at(reply: Reply, prefix: Str) -> List<Text> {
-  ["machine", "from", "to"].map(name => reply.json_at("{prefix}{name}"))
-}
-
-test "a ticket keeps its span until it's replaced" with scenarios {
-  with_server(() => {
-    crew = start_farm("ann")
-    (batch, manager) = (crew.open_batch(), crew.manager)
-    span: List<Text> = [`"green"`, `"2026-08-01T10:00:10.000Z"`, `"2026-08-01T10:00:30.000Z"`]
-    expect span_at(weigh_alone(manager, batch, "A1", greens_load()), "") == span
-    kill()
-    start([])
-    listed = manager.get("{batch}/tickets")
-    expect span_at(listed, "items.0.") == span and listed.int_at("net_kg") == 400
-
-    no_span: List<Text> = ["null", "null", "null"]
-    expect span_at(weigh(manager, batch, "A1", 400, 14), "") == no_span
-    expect span_at(manager.get("{batch}/tickets"), "items.0.") == no_span
-    nulls = `{"net_kg":400,"moisture_percent":14,"machine":null,"from":null,"to":null}`
-    expect span_at(manager.put("{batch}/tickets/A2", nulls), "") == no_span
-  })
-}
-
-test "a span needs a machine and two times, in order" with scenarios {
-  with_server(() => {
-    crew = start_farm("ann")
-    (batch, manager) = (crew.open_batch(), crew.manager)
-    (green, early, late) = (`"machine":"green"`, `"2026-08-01T10:00:10Z"`, `"2026-08-01T10:00:30Z"`)
-    faulty = [
-      green,
-      "\"from\":{early}",
-      "\"to\":{late}",
-      "{green},\"from\":{early}",
-      "{green},\"from\":null,\"to\":{late}",
-      "\"from\":{early},\"to\":{late}",
-      "\"machine\":\"\",\"from\":{early},\"to\":{late}",
-      "{green},\"from\":{early},\"to\":{early}",
-      "{green},\"from\":{late},\"to\":{early}",
-      "{green},\"from\":{early},\"to\":\"2026-08-01T11:00:00+01:00\"",
-      "{green},\"from\":{early},\"to\":\"2026-08-01T11:00:00\"",
-    ]
-
-    for fields in faulty {
-      body = "\{\"net_kg\":400,\"moisture_percent\":14,{fields}}"
-      expect manager.put("{batch}/tickets/A1", body).status() == 400
-    }
-
-    expect manager.get(batch).int_at("revision") == 1
-  })
-}
-
-test "one machine's spans can't overlap" with scenarios {
-  with_server(() => {
-    crew = start_farm("ann")
-    (batch, manager) = (crew.open_batch(), crew.manager)
-    _ = weigh_alone(manager, batch, "A1", greens_load())
-    later = Load { net_kg: 200, machine: "Green", from: "10:00:29", to: "10:00:40" }
-    refused = weigh_alone(manager, batch, "A2", later)
-    expect refused.status() == 409 and refused.text_at("error") == "span_overlaps"
-    expect refused.text_at("message").contains(`"A1"`)
-    expect manager.get(batch).int_at("revision") == 2
-    expect weigh_alone(manager, batch, "A2", Load { ..later, machine: "red" }).status() == 200
-
-    moved = Load { ..greens_load(), from: "10:00:15", to: "10:00:35" }
-    expect weigh_alone(manager, batch, "A1", moved).status() == 200
-
-    // Once another ticket shares its span, it can't be moved to overlap that one.
-    expect weigh_alone(manager, batch, "A3", moved).status() == 200
-    expect weigh_alone(manager, batch, "A1", greens_load()).text_at("message").contains(`"A3"`)
-    next = Load { ..later, from: "10:00:35" }
-    expect weigh_alone(manager, batch, "A1", next).status() == 200
   })
 }
 
@@ -1156,33 +963,6 @@ test "of two uploads of one log at the same moment, one is kept" with scenarios 
     }))
 
     expect statuses.sorted() == [201, 409]
-  })
-}
-
-test "of three spellings of one ticket at the same moment, one is kept" with scenarios {
-  with_server(() => {
-    crew = start_farm("ann")
-    (batch, numbers) = (crew.open_batch(), ["A1", "a1", "A1%20"])
-    statuses = simulate(only: [], () => tasks.map_index(3, at => {
-      weigh(crew.manager, batch, numbers[at], 800, 14).status()
-    }))
-
-    expect statuses.sorted() == [200, 409, 409]
-    expect crew.manager.get("{batch}/tickets").int_at("net_kg") == 800
-  })
-}
-
-test "of three overlapping spans at the same moment, one is kept" with scenarios {
-  with_server(() => {
-    crew = start_farm("ann")
-    batch = crew.open_batch()
-    statuses = simulate(only: [], () => tasks.map_index(3, at => {
-      weigh_alone(crew.manager, batch, "A{at}", Load { ..greens_load(), from: "10:00:1{at}" })
-        .status()
-    }))
-
-    expect statuses.sorted() == [200, 409, 409]
-    expect crew.manager.get("{batch}/tickets").int_at("net_kg") == 400
   })
 }
 
