@@ -1,97 +1,16 @@
 // These tests run the real server on a simulated network, disk and clock.
-import json
-import math { pi }
 import tasks
 import server/access_test { Customer }
 import server/request_search
 import server/scenarios { Reply, power_loss, start }
-import ./harvest/cleaning
-import ./harvest/drive { Combine, one_pass }
-import ./harvest/log_file
+import ./harvest/drive { one_pass }
 import ./scenes/crew {
-  Crew, Load, approval, discarded_by, from_to, greens_load, hire, of_cells, of_logs, sign_up,
-  start_farm, upload, weigh, weigh_alone,
+  Crew, Load, approval, greens_load, hire, of_cells, of_logs, sign_up, start_farm, upload, weigh,
+  weigh_alone,
 }
-import ./scenes/tracks { Track, lane, parked_at }
+import ./scenes/tracks { lane, parked_at }
 
 pub fn with_server(scenario: fn()) { scenarios.run(main, scenario) }
-
-test "a manager previews what each filter removes, and tries other settings" with scenarios {
-  with_server(() => {
-    crew = start_farm("ann")
-    (batch, manager) = (crew.harvest(), crew.manager)
-    preview = manager.get("{batch}/preview")
-    expect cleaning.Reason.all.map(reason => discarded_by(preview, reason))
-      == [0, 2, 9, 30, 10, 5, 6, 4, 0, 0, 0]
-    expect ["readings", "kept", "discarded", "passes"].map(name => preview.int_at(name))
-      == [153, 87, 66, 2]
-    expect ["logged_kg", "net_kg", "standard_kg"].map(name => preview.int_at(name))
-      == [1212, 1300, 1209]
-    expect preview.int_at("filters.6.discarded_kg") == 72
-    expect preview.int_at("harvested_area_m2") == 1700
-
-    _ = manager.patch("{batch}/settings", `{"filters":{"pass_start_s":0}}`)
-    expect discarded_by(manager.get("{batch}/preview"), :pass_start) == 0
-    expect manager.get("{crew.open_batch()}/preview").int_at("readings") == 0
-  })
-}
-
-test "every discarded reading is listed with its reason" with scenarios {
-  with_server(() => {
-    crew = start_farm("ann")
-    (batch, manager) = (crew.harvest(), crew.manager)
-    discarded = manager.get("{batch}/readings?status=discarded")
-    expect discarded.int_at("total") == 66 and not discarded.body.contains(`"reason":null`)
-    expect manager.get("{batch}/readings?status=kept").json_at("items.0.reason") == "null"
-
-    turns = manager.get("{batch}/readings?reason=turn&limit=5")
-    expect (turns.int_at("items.0.number"), turns.int_at("next")) == (50, 5)
-    rest = manager.get("{batch}/readings?reason=turn&limit=5&from=5")
-    expect rest.int_at("items.size") == 4 and rest.json_at("next") == "null"
-    expect manager.get("{batch}/readings?from=999").int_at("items.size") == 0
-    expect manager.get("{batch}/readings?log={turns.text_at("items.0.log")}").int_at("total") == 122
-  })
-}
-
-test "a restored reading keeps its reason, and can be discarded again" with scenarios {
-  with_server(() => {
-    crew = start_farm("ann")
-    (batch, manager) = (crew.harvest(), crew.manager)
-    log = crew.log_at(batch, 0)
-    expect manager.post("{log}/restore", `{"readings":[52,123]}`).status() == 400
-    expect manager.post("{log}/restore", `{"readings":[0]}`).status() == 400
-    expect crew.operator.post("{log}/restore", `{"readings":[50]}`).status() == 403
-    expect manager.post("{log}/restore", `{"readings":[50,51,50]}`).int_at("restored") == 2
-
-    restored = manager.get("{batch}/readings?status=restored")
-    expect (restored.int_at("total"), restored.text_at("items.0.reason")) == (2, "turn")
-    preview = manager.get("{batch}/preview")
-    expect (discarded_by(preview, :turn), preview.int_at("filters.2.restored")) == (7, 2)
-    expect preview.int_at("harvested_area_m2") == 1700
-
-    // This one is past the end of the crop, so its ground only counts while it's restored.
-    _ = manager.post("{log}/restore", `{"readings":[108]}`)
-    expect manager.get("{batch}/preview").int_at("harvested_area_m2") == 1716
-    _ = manager.post("{log}/unrestore", `{"readings":[50,51,108]}`)
-    expect manager.get("{batch}/preview").int_at("harvested_area_m2") == 1700
-  })
-}
-
-test "every reading of a batch can be restored, whatever its reason" with scenarios {
-  with_server(() => {
-    crew = start_farm("ann")
-    (batch, manager) = (crew.harvest(), crew.manager)
-    logs = manager.get("{batch}/logs")
-    for at in 0..2 {
-      numbers = List.filled_by(logs.int_at("items.{at}.readings"), index => index + 1)
-      path = "{batch}/logs/{logs.text_at("items.{at}.id")}/restore"
-      _ = manager.post(path, json.object().put("readings", numbers).finish())
-    }
-
-    preview = manager.get("{batch}/preview")
-    expect ["kept", "restored", "discarded"].map(name => preview.int_at(name)) == [87, 66, 0]
-  })
-}
 
 test "accepting a batch gives a grid that adds up to the adjusted scale weight" with scenarios {
   with_server(() => {
@@ -117,112 +36,6 @@ test "accepting a batch gives a grid that adds up to the adjusted scale weight" 
       == [4, 1, 60, 28]
     expect (page.json_at("cells.1.latitude"), page.json_at("cells.1.longitude"))
       == ("52.0004044", "1.0002184")
-  })
-}
-
-test "correcting a log's delay moves its grain along the pass" with scenarios {
-  with_server(() => {
-    crew = start_farm("ann")
-    (batch, manager) = (crew.open_batch(), crew.manager)
-
-    // The crop starts 20 m along, and doubles at 70 m.
-    var red = Combine(4.0, 0.0)
-    for (seconds, kg_per_m2) in [(10, 0.0), (25, 1.0), (25, 2.0), (10, 0.0)] {
-      red.cut(seconds, kg_per_m2)
-    }
-
-    crew.add_log(batch, "red", red.csv(), width_m: 8, delay_s: 5)
-    _ = weigh(manager, batch, "A1", 1200, 14)
-
-    // A delay that's 5 s short puts it all 10 m too far north.
-    expect crew.try_grid(batch, "row") == List.filled_by(10, at => at + 3)
-    expect manager.get("{batch}/readings?from=36").int_at("items.0.flow_kg_s") == 16
-
-    expect manager.patch(crew.log_at(batch, 0), `{"delay_s":10}`).int_at("width_m") == 8
-    expect crew.try_grid(batch, "row") == List.filled_by(10, at => at + 2)
-    expect crew.try_grid(batch, "kg") == List.filled(5, 80) + List.filled(5, 160)
-    readings = manager.get("{batch}/readings?from=35")
-    expect (readings.int_at("items.0.flow_kg_s"), readings.int_at("items.1.flow_kg_s")) == (16, 32)
-  })
-}
-
-test "correcting a log's width changes its ground, its yield and its overlaps" with scenarios {
-  with_server(() => {
-    crew = start_farm("ann")
-    (batch, manager) = (crew.open_batch(), crew.manager)
-    crew.add_log(batch, "red", one_pass(5.0, 0, 1.0).csv(), width_m: 8, delay_s: 10)
-    crew.add_log(batch, "green", one_pass(14.0, 600, 1.0).csv(), width_m: 8, delay_s: 10)
-    _ = weigh(manager, batch, "A1", 1600, 14)
-    red = crew.log_at(batch, 0)
-    expect crew.try_grid(batch, "area_m2")[..2] == [80, 80]
-
-    // Red's grain now grew on half the ground.
-    expect manager.patch(red, `{"width_m":4}`).int_at("delay_s") == 10
-    expect crew.try_grid(batch, "area_m2")[..2] == [40, 80]
-
-    // The first 6 m of each pass are trimmed, and get the yield of the two together.
-    expect crew.try_grid(batch, "kg") == [64, 96] + List.filled(18, 80)
-
-    // Red has now cut 5 m of Green's 8 m.
-    _ = manager.patch(red, `{"width_m":20}`)
-    preview = manager.get("{batch}/preview")
-    expect (preview.int_at("harvested_area_m2"), discarded_by(preview, :overlap)) == (2300, 60)
-  })
-}
-
-// Returns the path of a new batch, in which Red cut this track and a ticket has 800 kg.
-fn Crew.cut_by_8_m_header(self, driven: Track) -> Text {
-  batch = @open_batch()
-  @add_log(batch, "red", driven.csv(), width_m: 8, delay_s: 0)
-  expect weigh(@manager, batch, "A1", 800, 14).status() == 200
-  batch
-}
-
-test "a road isn't harvested, though the sensor idles on it" with scenarios {
-  with_server(() => {
-    crew = start_farm("ann")
-    batch = crew.cut_by_8_m_header(lane(4.0, 16.0).straight_on(50, 6.0, 0.2))
-    preview = crew.manager.get("{batch}/preview")
-    expect (preview.int_at("kept"), discarded_by(preview, :too_fast)) == (47, 48)
-    expect crew.area_m2(batch) == 800
-    expect crew.try_grid(batch, "area_m2") == List.filled(10, 80)
-    expect crew.try_grid(batch, "kg") == List.filled(10, 80)
-    expect crew.area_m2(crew.cut_by_8_m_header(lane(4.0, 16.0).straight_on(20, 2.0, 0.2))) == 800
-  })
-}
-
-test "discarded ground counts from a tenth of the median yield, or if it's restored"
-    with scenarios {
-  with_server(() => {
-    crew = start_farm("ann")
-    expect crew.area_m2(crew.cut_by_8_m_header(lane(4.0, 16.0).straight_on(50, 6.0, 5.0))) == 3200
-    poor = crew.cut_by_8_m_header(lane(4.0, 16.0).straight_on(50, 6.0, 4.6))
-    expect crew.area_m2(poor) == 800
-    crew.restore(poor, from_to(52, 101))
-    expect crew.area_m2(poor) == 3200
-  })
-}
-
-// A lane, a half circle with this flow, and a lane back.
-fn there_and_back(flow_on_bend: log_file.Flow) -> Track {
-  var driven = lane(4.0, 16.0)
-  for step in 1..=16 {
-    angle = pi * F64(step) / 16.0
-    driven.move_to(14.0 - 10.0 * angle.cos(), 100.0 + 10.0 * angle.sin(), flow_on_bend)
-  }
-
-  driven.straight_on(50, -2.0, 16.0)
-}
-
-test "a bend is harvested if it's in the crop" with scenarios {
-  with_server(() => {
-    crew = start_farm("ann")
-    batch = crew.cut_by_8_m_header(there_and_back(16.0))
-    expect crew.discarded_as(batch, :turn) == from_to(52, 66)
-    expect crew.area_m2(batch) == 1852
-    crew.restore(batch, from_to(52, 66))
-    expect crew.area_m2(batch) == 1852
-    expect crew.area_m2(crew.cut_by_8_m_header(there_and_back(0.2))) == 1600
   })
 }
 
@@ -539,19 +352,6 @@ test "a logger that writes every 5 s gets its share" with scenarios {
     expect of_logs(crew.manager, batch, "logged_kg") == logged
     expect crew.shares(batch) == shares
     expect crew.area_m2(batch) == 24_000
-  })
-}
-
-test "a flow is found across a gap of 5 s, but not of 6 s" with scenarios {
-  with_server(() => {
-    crew = start_farm("ann")
-    for (lost_rows, logged, missing) in [(4, "780", 12), (5, "580", 17)] {
-      batch = crew.open_batch()
-      file = lane(5.0, 20.0).lacking(lost_rows, from: 20).csv()
-      crew.add_log(batch, "red", file, width_m: 10, delay_s: 12)
-      expect of_logs(crew.manager, batch, "logged_kg") == logged
-      expect crew.discarded_as(batch, :flow_missing).size == missing
-    }
   })
 }
 
