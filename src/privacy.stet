@@ -1,6 +1,6 @@
 // Proves that reading a batch, its logs or its tickets tells nobody but a manager anything about
 // the tickets, whether it's open or accepted. Nothing calls this code. The other routes are tested
-// in main.tests.
+// in scenes/privacy.tests.
 import error
 import server/http { SignedIn }
 import server/private_rows { Private }
