@@ -4,6 +4,7 @@ import server/scenarios { Reply, power_loss, start }
 import /src/harvest/drive { one_pass }
 import /src/main { with_server }
 import ./crew { Crew, approval, of_cells, start_farm, upload, weigh }
+import ./tracks { lane }
 
 test "accepting a batch gives a grid that adds up to the adjusted scale weight" with scenarios {
   with_server(() => {
@@ -29,6 +30,26 @@ test "accepting a batch gives a grid that adds up to the adjusted scale weight" 
       == [4, 1, 60, 28]
     expect (page.json_at("cells.1.latitude"), page.json_at("cells.1.longitude"))
       == ("52.0004044", "1.0002184")
+  })
+}
+
+test "a grid goes by the batch's latest settings, and a share doesn't" with scenarios {
+  with_server(() => {
+    crew = start_farm("ann")
+    (batch, manager) = (crew.open_batch(), crew.manager)
+    crew.add_log(batch, "red", lane(5.0, 20.0).csv(), width_m: 10, delay_s: 0)
+    _ = weigh(manager, batch, "A1", 1000, 20)
+    expect manager.get("{batch}/preview").int_at("standard_kg") == 930
+    _ = manager.patch("{batch}/settings", `{"standard_moisture_percent":15.5,"cell_size_m":20}`)
+    expect crew.accept(batch).status() == 200
+
+    grid = manager.get("{batch}/grid")
+    expect grid.json_at("standard_moisture_percent").to_float() == 15.5
+    expect ["cell_size_m", "total_kg", "kg_per_ha"].map(name => grid.int_at(name))
+      == [20, 947, 9470]
+    expect of_cells(grid, "area_m2") == List.filled(5, 200)
+    expect of_cells(grid, "kg").all(kg => kg is 189 | 190)
+    expect crew.shares(batch) == "1000"
   })
 }
 

@@ -250,3 +250,15 @@ test "a broken span is named by its first ticket, after an empty span and before
     expect crew.refusal_naming(batch, "A3") == "empty_span"
   })
 }
+
+test "of two broken spans, the earlier machine's is named" with scenarios {
+  with_server(() => {
+    crew = start_farm("ann")
+    (red, green) = (lane(5.0, 20.0).lacking(8, from: 15), lane(15.0, 24.0).lacking(8, from: 15))
+    reds = Load { ..greens_load(), machine: "red" }
+    batch = crew.two_lanes([greens_load(), reds], [1240], red, green)
+    expect crew.refusal_naming(batch, "A2") == "broken_span"
+    expect weigh(crew.manager, batch, "A2", 400, 14).status() == 200
+    expect crew.refusal_naming(batch, "A1") == "broken_span"
+  })
+}

@@ -1,4 +1,5 @@
 // Farms, their people and their fields.
+import json
 import server/scenarios { anonymous, kill, start, wait }
 import /src/main { with_server }
 import ./crew { Crew, invite, sign_up, start_farm }
@@ -56,5 +57,27 @@ test "a manager adds and removes fields, and operators see them" with scenarios 
     expect crew.operator.delete("{fields}/{field}").status() == 403
     expect crew.manager.delete("{fields}/{field}").status() == 204
     expect crew.manager.get(fields).int_at("items.size") == 0
+  })
+}
+
+test "a list of fields comes in pages of 1 to 200" with scenarios {
+  with_server(() => {
+    crew = start_farm("ann")
+    (fields, manager) = ("{crew.farm}/fields", crew.manager)
+    for name in ["a", "b", "c"] {
+      body = json.object().put("name", name).put("latitude", 52).put("longitude", 1)
+      expect manager.post(fields, body.finish()).status() == 201
+    }
+
+    first = manager.get("{fields}?limit=2")
+    expect first.int_at("items.size") == 2
+    expect (first.text_at("items.0.name"), first.text_at("items.1.name")) == ("a", "b")
+    last = manager.get("{fields}?limit=2&from={first.text_at("next").percent_encode()}")
+    expect (last.int_at("items.size"), last.text_at("items.0.name")) == (1, "c")
+    expect last.json_at("next") == "null"
+
+    for (limit, status) in [(200, 200), (0, 400), (201, 400)] {
+      expect manager.get("{fields}?limit={limit}").status() == status
+    }
   })
 }

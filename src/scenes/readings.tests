@@ -5,7 +5,7 @@ import /src/harvest/cleaning
 import /src/harvest/drive { Combine, one_pass }
 import /src/main { with_server }
 import ./crew { discarded_by, of_logs, start_farm, weigh }
-import ./tracks { lane }
+import ./tracks { Row, Track, lane }
 
 test "a manager previews what each filter removes, and tries other settings" with scenarios {
   with_server(() => {
@@ -41,6 +41,19 @@ test "every discarded reading is listed with its reason" with scenarios {
     expect rest.int_at("items.size") == 4 and rest.json_at("next") == "null"
     expect manager.get("{batch}/readings?from=999").int_at("items.size") == 0
     expect manager.get("{batch}/readings?log={turns.text_at("items.0.log")}").int_at("total") == 122
+  })
+}
+
+test "a page has 1 to 50,000 readings, and none from another batch's log" with scenarios {
+  with_server(() => {
+    crew = start_farm("ann")
+    (batch, other) = (crew.two_lanes([], []), crew.two_lanes([], []))
+    for (limit, status) in [(50_000, 200), (0, 400), (50_001, 400)] {
+      expect crew.manager.get("{batch}/readings?limit={limit}").status() == status
+    }
+
+    elsewhere = crew.manager.get("{other}/logs").text_at("items.0.id")
+    expect crew.manager.get("{batch}/readings?log={elsewhere}").status() == 404
   })
 }
 
@@ -94,6 +107,26 @@ test "a flow is found across a gap of 5 s, but not of 6 s" with scenarios {
       expect of_logs(crew.manager, batch, "logged_kg") == logged
       expect crew.discarded_as(batch, :flow_missing).size == missing
     }
+  })
+}
+
+test "rows that are over 15 m apart each break the track, even at 5 s apart" with scenarios {
+  with_server(() => {
+    crew = start_farm("ann")
+    (step_m, logged_kg, area_m2, breaks) = each((14.5, 11_720, 17_400, 1), (16.0, 2360, 0, 121))
+    sparse = Track {
+      rows: List.filled_by(121, at => {
+        Row { second: 5 * at, east: 5.0, north: step_m * F64(at), flow: 20.0 }
+      }),
+    }
+
+    batch = crew.open_batch()
+    path = "{batch}/logs?machine=red&width_m=10"
+    expect crew.operator.post(path, sparse.csv(), :text).status() == 201
+    preview = crew.manager.get("{batch}/preview")
+    expect preview.int_at("logged_kg") == logged_kg
+    expect preview.int_at("harvested_area_m2") == area_m2
+    expect discarded_by(preview, :track_break) == breaks
   })
 }
 

@@ -181,6 +181,22 @@ test "a file that's in the batch isn't taken again for another machine" with sce
   })
 }
 
+test "a copy is refused as one, even in an accepted batch" with scenarios {
+  with_server(() => {
+    crew = start_farm("ann")
+    (batch, manager) = (crew.two_lanes([], [2040]), crew.manager)
+    not_reopened = manager.post("{batch}/reopen", "")
+    expect not_reopened.status() == 409 and not_reopened.text_at("error") == "not_accepted"
+    expect crew.accept(batch).status() == 200
+
+    copied = upload(manager, batch, "blue", lane(5.0, 20.0).csv(), width_m: 10, delay_s: 0)
+    expect is_refused_as_copy(copied, "red")
+    own = upload(manager, batch, "blue", lane(25.0, 20.0).csv(), width_m: 10, delay_s: 0)
+    expect own.status() == 409 and own.text_at("error") == "accepted"
+    expect crew.shares(batch) == "927, 1113"
+  })
+}
+
 // One of a few short logs, which differ in one number or one row, as some machine's logger might
 // write it.
 data Written {
