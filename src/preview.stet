@@ -2,6 +2,7 @@
 import json { Json }
 import ./batch { Batch }
 import ./harvest/cleaning { Reading, Reason, Status }
+import ./harvest/grain
 import ./harvest/grid
 import ./harvest/sensors { Machine }
 
@@ -58,7 +59,7 @@ pub fn Preview.new(batch: Batch, readings: [Reading]) -> Preview {
     discarded: readings.count(reading => reading.status() is :discarded),
     passes: Set.of(passes).size,
     filters: effects_on(readings),
-    logged_kg: grain_kg(readings, _ => true),
+    logged_kg: grain.logged_where(readings, _ => true).whole_kg(),
     net_kg: batch.inputs.net_kg(),
     standard_kg: batch.inputs.standard_kg(),
     harvested_area_m2: harvested_area(batch, readings),
@@ -94,46 +95,27 @@ fn effect_of(reason: Reason, readings: [Reading]) -> FilterEffect {
   claim result.discarded == caught(readings, reason, :discarded)
   claim result.restored == caught(readings, reason, :restored)
 
+  discarded_grain =
+    grain.logged_where(readings, reading => reading.reason == reason and not reading.is_used())
   FilterEffect {
     reason,
     explanation: reason.explanation,
     discarded: readings.count(reading => reading.reason == reason and not reading.is_used()),
-    discarded_kg: grain_kg(readings, reading => reading.reason == reason and not reading.is_used()),
+    discarded_kg: discarded_grain.whole_kg(),
     restored: readings.count(reading => reading.reason == reason and reading.is_used()),
   }
 }
 
-fn grain_kg(readings: [Reading], is_wanted: fn(Reading) -> Bool) -> Int {
-  var total = 0.0
-  for reading in readings {
-    if is_wanted(reading) and reading.step.grain_kg() is some(kg) { total += kg }
-  }
-
-  whole_kg(total)
-}
-
-// The preview's `logged_kg`, for each of the runs by itself.
-pub fn logged_kg_by_run(runs: Size, readings: [Reading]) -> List<Int> {
-  var totals = List.filled(runs, 0.0)
-  for reading in readings {
-    if reading.step.grain_kg() is some(kg) { totals[reading.run] += kg }
-  }
-
-  totals.map(whole_kg)
-}
-
-fn whole_kg(kg: F64) -> Int { kg.round().to_int() else panic("flows are bounded") }
-
 fn summary_of(machine: Machine) -> MachineSummary {
   MachineSummary {
     machine: machine.name,
-    logged_kg: whole_kg(machine.logged_kg),
+    logged_kg: machine.logged.whole_kg(),
     factor: shown_factor(machine),
     spans: machine.spans.map(span => SpanSummary {
       from: span.from,
       to: span.to,
       net_kg: span.net_kg,
-      logged_kg: whole_kg(span.logged_kg),
+      logged_kg: span.logged.whole_kg(),
     }),
   }
 }

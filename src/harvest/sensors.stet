@@ -1,5 +1,6 @@
 // Works out how far each machine's sensor is off, from the loads that it cut alone.
 import ./cleaning { Reading }
+import ./grain { Logged }
 import ./scale { Ticket }
 
 // A span, with what the scale and the sensor each made of it. `number` is its first ticket's.
@@ -8,7 +9,7 @@ pub data WeighedSpan {
   to: Moment,
   number: Text,
   net_kg: Int,
-  logged_kg: F64 = 0.0,
+  logged: Logged = Logged {},
   seconds_lost: Int = 0,
 }
 
@@ -17,7 +18,7 @@ pub data Machine {
   name: Text,
   runs: List<Int> = [],
   spans: List<WeighedSpan> = [],
-  logged_kg: F64 = 0.0,
+  logged: Logged = Logged {},
   factor: F64? = none,
 }
 
@@ -28,10 +29,7 @@ pub fn calibrate(names: [Text], tickets: Map<Text, Ticket>, readings: [Reading])
   owners = owners_of(names.size, machines)
   for reading in readings {
     edit machine = machines[owners[reading.run]]
-    if reading.step.grain_kg() is some(kg) {
-      machine.log(Moment.from_seconds(reading.step.second), kg)
-    }
-
+    machine.count_grain_of(reading)
     if reading.step.seconds_lost > 0 { machine.count_lost_before(reading) }
   }
 
@@ -79,15 +77,16 @@ fn Machine.weigh(edit self, take load: WeighedSpan) {
   }
 }
 
-// Returns the position of the span that holds this time.
-pub fn Machine.find_span(self, time: Moment) -> Int? {
+// Returns the position of the span that holds this reading.
+pub fn Machine.find_span(self, reading: Reading) -> Int? {
+  time = Moment.from_seconds(reading.step.second)
   at = @spans.partition_point(span => span.to <= time)
   if at < @spans.size and @spans[at].from <= time { at } else { none }
 }
 
-fn Machine.log(edit self, time: Moment, kg: F64) {
-  @logged_kg += kg
-  if @find_span(time) is some(at) { @spans[at].logged_kg += kg }
+fn Machine.count_grain_of(edit self, reading: Reading) {
+  @logged.add(reading)
+  if @find_span(reading) is some(at) { @spans[at].logged.add(reading) }
 }
 
 // A span's last grain reaches the sensor a delay after its end, so the seconds until then count
@@ -105,7 +104,7 @@ fn Machine.count_lost_before(edit self, reading: Reading) {
 // Counts those at or after `from`, and before `to`.
 fn whole_seconds_in(from: Moment, to: Moment) -> Int { (to.round_up(1s) - from.round_up(1s)) / 1s }
 
-fn WeighedSpan.is_empty(self) -> Bool { @logged_kg == 0.0 }
+fn WeighedSpan.is_empty(self) -> Bool { @logged.kg == 0.0 }
 
 // The grain of a lost second was weighed but not logged, which raises the factor. Up to 2% may be.
 fn WeighedSpan.is_broken(self) -> Bool { @seconds_lost * 1s * 50 > @to - @from }
@@ -113,7 +112,7 @@ fn WeighedSpan.is_broken(self) -> Bool { @seconds_lost * 1s * 50 > @to - @from }
 // For a machine with spans. It goes by net weights, since a sensor weighs the grain wet.
 fn Machine.own_factor(self) -> F64? {
   if @spans.any(span => span.is_empty()) { return none }
-  F64(@spans.sum(span => span.net_kg)) / @spans.sum(span => span.logged_kg)
+  F64(@spans.sum(span => span.net_kg)) / @spans.sum(span => span.logged.kg)
 }
 
 // The machines without spans share the weight that the others don't account for.
@@ -121,9 +120,9 @@ fn shared_factor(machines: [Machine], net_kg: Int) -> F64? {
   var left_kg = F64(net_kg), logged_kg = 0.0
   for machine in machines {
     if machine.spans.is_empty() {
-      logged_kg += machine.logged_kg
+      logged_kg += machine.logged.kg
     } else {
-      left_kg -= machine.logged_kg * try machine.own_factor()
+      left_kg -= machine.logged.kg * try machine.own_factor()
     }
   }
 
@@ -143,7 +142,7 @@ fn is_plausible(factor: F64) -> Bool { 0.5 - float_error <= factor <= 2.0 + floa
 // since no machine has a span, or its own logged no grain.
 pub fn corrections(machines: [Machine]) -> Map<Int, F64> {
   spec has_span = machines.any(machine => not machine.spans.is_empty())
-  spec has_empty_span = machines.any(machine => machine.spans.any(span => span.logged_kg == 0.0))
+  spec has_empty_span = machines.any(machine => machine.spans.any(span => span.logged.kg == 0.0))
   spec has_broken_span = machines.any(
     machine => machine.spans.any(span => span.seconds_lost * 1s * 50 > span.to - span.from)
   )

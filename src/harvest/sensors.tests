@@ -139,14 +139,14 @@ test "the machines, their spans and their factors agree with a slow model" (seed
   expect machines.map(machine => machine.name) == firsts
   for machine in machines {
     id = id_of(machine.name)
-    expect machine.logged_kg == harvest.all_logged(id)
-    expect machine.spans.map(span => (span.from, span.to, span.net_kg, span.logged_kg))
+    expect machine.logged.kg == harvest.all_logged(id)
+    expect machine.spans.map(span => (span.from, span.to, span.net_kg, span.logged.kg))
       == harvest.spans(id)
     expect machine.spans.all(span => span.seconds_lost == harvest.lost(id, span.from, span.to))
     expect is_near(machine.factor, harvest.factor(id))
 
     // No grain is weighed twice.
-    expect machine.spans.sum(span => span.logged_kg) <= machine.logged_kg + 1.0e-6
+    expect machine.spans.sum(span => span.logged.kg) <= machine.logged.kg + 1.0e-6
   }
 }
 
@@ -156,7 +156,7 @@ test "a span holds the whole seconds from its start, and not its end" {
   span = Span { machine: "red", from: at_half_second(from), to: at_half_second(to) }
   var tickets = Map<Text, Ticket>()
   tickets["A1"] = Ticket { net_kg: 16, moisture_percent: 14, span }
-  expect calibrate(["red"], tickets, readings)[0].spans[0].logged_kg == 16.0 * F64(seconds)
+  expect calibrate(["red"], tickets, readings)[0].spans[0].logged.kg == 16.0 * F64(seconds)
 }
 
 test "a factor of just 0.5 or 2 is allowed, whatever the flows' decimals" {

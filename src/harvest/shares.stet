@@ -50,8 +50,7 @@ fn logged_by_run(runs: Size, machines: [Machine], readings: [Reading]) -> List<L
     grain = nat(digits * reading.step.seconds).mul(nat(10).pow(power - finest))
     edit run = logged[reading.run]
     run.all = run.all.add(grain)
-    if machines[owners[reading.run]].find_span(Moment.from_seconds(reading.step.second))
-        is not none {
+    if machines[owners[reading.run]].find_span(reading) is not none {
       run.in_spans = run.in_spans.add(grain)
     }
   }

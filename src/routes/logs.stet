@@ -11,13 +11,13 @@ import /src/access { Viewer }
 import /src/batch { LogEntry }
 import /src/farm { Name }
 import /src/harvest/cleaning
+import /src/harvest/grain
 import /src/harvest/ground { WidthM }
 import /src/harvest/log_file { Sample }
 import /src/harvest/plane { Plane }
 import /src/harvest/scale { Ticket }
 import /src/harvest/shares
 import /src/harvest/track { DelaySeconds }
-import /src/preview
 import /src/state { database, State }
 import ./batches
 import ./refusals
@@ -166,12 +166,12 @@ fn listing(
   readings = cleaning.unjudged(review.runs_of(viewer, logs.values(), samples), plane)
   names = logs.map((_, entry) => entry.machine)
   weighed = tickets.map(seen => shares.of_runs(names, seen, readings))
-  logged = preview.logged_kg_by_run(logs.size, readings)
+  logged = grain.logged_by_run(logs.size, readings)
   replies = logs.map((id, entry) => reply(id, entry))
   Logs {
     items: List.filled_by(replies.size, at => ListedLog {
       log: format.Flat { value: replies[at] },
-      logged_kg: logged[at],
+      logged_kg: logged[at].whole_kg(),
       net_kg: weighed.map(seen => seen.map(kgs => kgs[at])),
     }),
   }
