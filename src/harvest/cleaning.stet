@@ -113,13 +113,8 @@ spec fn keeps_labels(readings: [Reading], before: [Reading]) -> Bool {
 pub fn clean(runs: [Run], field: Plane, filters: Filters) -> List<Reading> {
   claim has_labels(result, labels_of(runs))
 
-  var readings = List<Reading>()
-  for at, run in runs {
-    invariant has_labels(readings, labels_of(runs[..at]))
-
-    readings.append(separate_passes(at, run, field, filters))
-  }
-
+  var readings = unjudged(runs, field)
+  separate_passes(edit readings, filters)
   measure_overlap(edit readings)
   apply_filters(edit readings, filters)
   median = median_yield(readings)
@@ -128,19 +123,26 @@ pub fn clean(runs: [Run], field: Plane, filters: Filters) -> List<Reading> {
   readings
 }
 
-// The same readings before anything has judged or restored them. That's enough to count their
-// grain, and takes much less work.
+// The same readings before any filter has judged them. That's enough to count their grain, and
+// takes much less work.
 pub fn unjudged(runs: [Run], field: Plane) -> List<Reading> {
+  claim has_labels(result, labels_of(runs))
+
   var readings = List<Reading>()
+  readings.reserve(runs.sum(run => run.samples.size))
   for at, run in runs {
+    invariant has_labels(readings, labels_of(runs[..at]))
+
     for index, step in track.follow(run.samples, field, run.delay) {
+      invariant has_labels(readings, labels_of(runs[..at]) + labels_of_run(at, run)[..index])
+
       readings.push(Reading {
         run: at,
         number: index + 1,
         step,
         width: run.width,
         delay: run.delay,
-        is_restored: false,
+        is_restored: run.restored.has(index + 1),
       })
     }
   }
@@ -157,29 +159,20 @@ fn out_of_work(step: Step, filters: Filters) -> Reason? {
 }
 
 // A pass is an unbroken stretch of cutting. A missing flow neither starts one nor ends one.
-fn separate_passes(at: Int, run: Run, field: Plane, filters: Filters) -> List<Reading> {
-  claim has_labels(result, labels_of_run(at, run))
+fn separate_passes(edit readings: [Reading], filters: Filters) {
+  claim keeps_labels(readings, old readings)
 
-  var readings = List<Reading>(), passes = 0, was_cutting = false
-  for index, step in track.follow(run.samples, field, run.delay) {
-    reason = out_of_work(step, filters)
-    has_grain = step.flow_kg_s.map(flow => flow >= filters.min_flow_kg_s) else was_cutting
-    is_cutting = reason is none and has_grain
+  var passes = 0, was_cutting = false
+  for edit reading in readings {
+    // Each log's passes are counted afresh.
+    if reading.number == 1 { (passes, was_cutting) = (0, false) }
+    reading.reason = out_of_work(reading.step, filters)
+    has_grain = reading.step.flow_kg_s.map(flow => flow >= filters.min_flow_kg_s) else was_cutting
+    is_cutting = reading.reason is none and has_grain
     if is_cutting and not was_cutting { passes += 1 }
+    if is_cutting { reading.pass = passes }
     was_cutting = is_cutting
-    readings.push(Reading {
-      run: at,
-      number: index + 1,
-      step,
-      width: run.width,
-      delay: run.delay,
-      is_restored: run.restored.has(index + 1),
-      pass: if is_cutting { passes } else { none },
-      reason,
-    })
   }
-
-  readings
 }
 
 // Replays all the machines together by the clock, so ground belongs to whichever reached it first.
