@@ -1,6 +1,6 @@
 // Adds up the grain that the sensors logged. Every `logged_kg` that the service shows is counted
 // here. The shares need the same sums exactly, so a change here needs one in
-// `shares.logged_by_run`.
+// `shares.exact_grain`.
 import ./cleaning { Reading }
 
 // A running total.

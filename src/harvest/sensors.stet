@@ -1,4 +1,8 @@
 // Works out how far each machine's sensor is off, from the loads that it cut alone.
+//
+// The factors here are floats, which the preview shows, the grid uses and the refusals go by.
+// shares.stet works them out again exactly, since a float's error could give a kilogram to the
+// wrong log. So a change to a factor here needs the same change there, and in both slow models.
 import ./cleaning { Reading }
 import ./grain { Logged }
 import ./scale { Ticket }
@@ -110,12 +114,14 @@ fn WeighedSpan.is_empty(self) -> Bool { @logged.kg == 0.0 }
 fn WeighedSpan.is_broken(self) -> Bool { @seconds_lost * 1s * 50 > @to - @from }
 
 // For a machine with spans. It goes by net weights, since a sensor weighs the grain wet.
+// `shares.by_own_factors` has to agree with it.
 fn Machine.own_factor(self) -> F64? {
   if @spans.any(span => span.is_empty()) { return none }
   F64(@spans.sum(span => span.net_kg)) / @spans.sum(span => span.logged.kg)
 }
 
 // The machines without spans share the weight that the others don't account for.
+// `shares.Weights.share_the_rest` has to agree with it.
 fn shared_factor(machines: [Machine], net_kg: Int) -> F64? {
   var left_kg = F64(net_kg), logged_kg = 0.0
   for machine in machines {
