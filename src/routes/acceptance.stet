@@ -12,12 +12,13 @@ import /src/harvest/plane { Plane, Point }
 import /src/harvest/scale { Percent }
 import /src/state { database }
 import ./batches
+import ./loading
 import ./paging { Span }
 import ./refusals
-import ./review { rounded }
+import ./rounding { rounded }
 
 pub fn add_routes(edit router: http.Router<Text>) {
-  router.with(review.heavy, group => {
+  router.with(loading.heavy, group => {
     group.with_errors(refusals.with_values_filled_in, quoting => {
       quoting.write("POST /farms/:farm/batches/:batch/accept", accept)
     })
@@ -43,7 +44,7 @@ fn accept(
   made = database.read(request, state => {
     viewer = access.viewer_for(state, caller, farm, :manage)
     if not batches.find(state, viewer, batch).is_open_at(approval.revision) { return none }
-    cleaned = review.clean(state, viewer, batch)
+    cleaned = loading.clean(state, viewer, batch)
     some(cleaned.batch.inputs.draft_from(cleaned.readings))
   })
 
@@ -133,7 +134,7 @@ fn show_grid(
     accepted = batches.find(state, viewer, batch)
     stored = state.grids.get(viewer.key(batch))
       else fail error.conflict("The batch hasn't been accepted.", code: "not_accepted")
-    (grid, plane) = (viewer.open(stored), review.plane_of(state, viewer, accepted))
+    (grid, plane) = (viewer.open(stored), loading.plane_of(state, viewer, accepted))
     GridReply {
       revision: accepted.revision,
       standard_moisture_percent: accepted.inputs.settings.standard_moisture_percent,

@@ -20,8 +20,8 @@ import /src/harvest/shares
 import /src/harvest/track { DelaySeconds }
 import /src/state { database, State }
 import ./batches
+import ./loading { StoredSamples }
 import ./refusals
-import ./review { StoredSamples }
 
 pub fn add_routes(edit router: http.Router<Text>) {
   router.with(http.Options { max_body: 20 << 20, cpu: 5s }, group => {
@@ -30,7 +30,7 @@ pub fn add_routes(edit router: http.Router<Text>) {
     })
   })
 
-  router.with(review.heavy, group => { group.read("GET /farms/:farm/batches/:batch/logs", list) })
+  router.with(loading.heavy, group => { group.read("GET /farms/:farm/batches/:batch/logs", list) })
 
   router.write("PATCH /farms/:farm/batches/:batch/logs/:log", correct)
   router.write("DELETE /farms/:farm/batches/:batch/logs/:log", remove)
@@ -149,8 +149,8 @@ pub fn shown_to(state: State, caller: SignedIn<Text>, farm: Str, batch: Str) -> 
   viewer = access.viewer_for(state, caller, farm, :work)
   found = batches.find(state, viewer, batch)
   tickets = if viewer.sees_shares() { some(found.inputs.tickets) } else { none }
-  plane = review.plane_of(state, viewer, found)
-  samples = review.samples_of(state, farm, batch, found.inputs.logs)
+  plane = loading.plane_of(state, viewer, found)
+  samples = loading.samples_of(state, farm, batch, found.inputs.logs)
   listing(viewer, found.inputs.logs, samples, plane, tickets)
 }
 
@@ -163,7 +163,7 @@ fn listing(
   plane: Plane,
   tickets: Map<Text, Ticket>?,
 ) -> Logs {
-  readings = cleaning.unjudged(review.runs_of(viewer, logs.values(), samples), plane)
+  readings = cleaning.unjudged(loading.runs_of(viewer, logs.values(), samples), plane)
   names = logs.map((_, entry) => entry.machine)
   weighed = tickets.map(seen => shares.of_runs(names, seen, readings))
   logged = grain.logged_by_run(logs.size, readings)
