@@ -125,7 +125,17 @@ pub data Inputs {
   tickets: Map<Text, Ticket> = Map(),
 }
 
-pub fn Inputs.add_log(edit self, id: Str, take entry: LogEntry) {
+// `original` is the log here that has the same samples, if there is one. The first two refusals are
+// both `log_exists`. A copy's comes first, since it names the machine that the file was sent for.
+pub fn Inputs.add_log(edit self, id: Str, take entry: LogEntry, original: LogEntry?) {
+  // A copy would be paid for again, whatever machine it's put down to.
+  if original is some(copied) {
+    refusal = error.conflict("The batch already has that log.", code: "log_exists")
+    fail error.with_sentence(refusal, `The batch already has that log, from "{machine}".`, [
+      ("machine", copied.machine),
+    ])
+  }
+
   if @logs.any((_, other) => other.clashes_with(entry)) {
     fail error.conflict("That machine already has a log for that time.", code: "log_exists")
   }

@@ -26,7 +26,8 @@ pub fn save(edit state: State, viewer: Viewer, id: Str, take batch: Batch) {
   state.batches.put(viewer.key(id), Private(viewer.farm(), batch))
 }
 
-// Saves a new revision of the batch, whose inputs `change` has edited, and returns it.
+// Saves a new revision of the batch, whose inputs `change` has edited, and returns it. The
+// refusals of `change` come before that of an accepted batch.
 pub fn revise(
   edit state: State,
   viewer: Viewer,

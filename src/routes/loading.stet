@@ -22,8 +22,11 @@ pub fn plane_of(state: State, viewer: Viewer, batch: Batch) -> Plane {
 // that the proof in privacy.stet can see that the work on them reads nothing else in the store.
 pub type StoredSamples = Private<List<Sample>>?
 
+// The key is the ids of the farm, the batch and the log.
+pub fn fetch(state: State, key: (Text, Text, Text)) -> StoredSamples { state.samples.get(key) }
+
 // `logs` are those of the batch with this id.
-pub fn samples_of(
+pub fn fetch_all(
   state: State,
   farm: Str,
   id: Str,
@@ -32,22 +35,24 @@ pub fn samples_of(
   // This shows the proof in privacy.stet that reading the disk twice gives the same rows.
   claim identical(result, keys_of(farm, id, logs).map(key => state.samples.row(key)))
 
-  keys_of(farm, id, logs).map(key => state.samples.get(key))
+  keys_of(farm, id, logs).map(key => fetch(state, key))
 }
 
 fn keys_of(farm: Str, id: Str, logs: Map<Text, LogEntry>) -> List<(Text, Text, Text)> {
   logs.map((log, _) => (farm, id, log))
 }
 
+pub fn open(viewer: Viewer, stored: StoredSamples) -> List<Sample> {
+  if stored is none { panic("a log has its samples") }
+  viewer.open(stored)
+}
+
 pub fn runs_of(viewer: Viewer, logs: [LogEntry], samples: [StoredSamples]) -> List<Run> {
-  List.filled_by(logs.size, at => {
-    stored = samples[at] else panic("a log has its samples")
-    Run {
-      samples: viewer.open(stored),
-      width: logs[at].width_m,
-      delay: logs[at].delay_s,
-      restored: logs[at].restored,
-    }
+  List.filled_by(logs.size, at => Run {
+    samples: open(viewer, samples[at]),
+    width: logs[at].width_m,
+    delay: logs[at].delay_s,
+    restored: logs[at].restored,
   })
 }
 
@@ -58,6 +63,6 @@ pub fn clean(state: State, viewer: Viewer, id: Str) -> Cleaned {
   batch = batches.find(state, viewer, id)
   plane = plane_of(state, viewer, batch)
   logs = batch.inputs.logs
-  runs = runs_of(viewer, logs.values(), samples_of(state, viewer.farm(), id, logs))
+  runs = runs_of(viewer, logs.values(), fetch_all(state, viewer.farm(), id, logs))
   Cleaned { readings: cleaning.clean(runs, plane, batch.inputs.settings.filters), batch, plane }
 }

@@ -112,25 +112,28 @@ fn upload(
       readings: samples.size,
     }
 
-    check_not_copy(state, viewer, batch, entry, samples)
-    _ = batches.revise(edit state, viewer, batch, inputs => inputs.add_log(id, entry))
+    original = find_original(state, viewer, batch, entry, samples)
+    _ = batches.revise(edit state, viewer, batch, inputs => inputs.add_log(id, entry, original))
     state.samples.insert((farm, batch, id), Private(farm, samples))
     Created(reply(id, entry)).respond()
   })
 }
 
-// A copy would be paid for again, whatever machine it's put down to.
-fn check_not_copy(state: State, viewer: Viewer, batch: Str, entry: LogEntry, samples: [Sample]) {
+// Returns the batch's first log that has these same samples.
+fn find_original(
+  state: State,
+  viewer: Viewer,
+  batch: Str,
+  entry: LogEntry,
+  samples: [Sample],
+) -> LogEntry? {
   for log, other in batches.find(state, viewer, batch).inputs.logs {
     if not entry.may_be_copy_of(other) { continue }
-    stored = state.samples.get((viewer.farm(), batch, log)) else panic("a log has its samples")
-    if log_file.is_copy(samples, viewer.open(stored)) {
-      refusal = error.conflict("The batch already has that log.", code: "log_exists")
-      fail error.with_sentence(refusal, `The batch already has that log, from "{machine}".`, [
-        ("machine", other.machine),
-      ])
-    }
+    stored = loading.fetch(state, (viewer.farm(), batch, log))
+    if log_file.is_copy(samples, loading.open(viewer, stored)) { return other }
   }
+
+  none
 }
 
 pub data ListedLog is Json {
@@ -150,7 +153,7 @@ pub fn shown_to(state: State, caller: SignedIn<Text>, farm: Str, batch: Str) -> 
   found = batches.find(state, viewer, batch)
   tickets = if viewer.sees_shares() { some(found.inputs.tickets) } else { none }
   plane = loading.plane_of(state, viewer, found)
-  samples = loading.samples_of(state, farm, batch, found.inputs.logs)
+  samples = loading.fetch_all(state, farm, batch, found.inputs.logs)
   listing(viewer, found.inputs.logs, samples, plane, tickets)
 }
 
@@ -164,15 +167,19 @@ fn listing(
   tickets: Map<Text, Ticket>?,
 ) -> Logs {
   readings = cleaning.unjudged(loading.runs_of(viewer, logs.values(), samples), plane)
-  names = logs.map((_, entry) => entry.machine)
-  weighed = tickets.map(seen => shares.of_runs(names, seen, readings))
   logged = grain.logged_by_run(logs.size, readings)
+  machines = logs.map((_, entry) => entry.machine)
+  shows_shares = tickets is not none
+  shares_kg = if tickets is some(loads) { shares.of_runs(machines, loads, readings) } else { none }
   replies = logs.map((id, entry) => reply(id, entry))
   Logs {
-    items: List.filled_by(replies.size, at => ListedLog {
-      log: format.Flat { value: replies[at] },
-      logged_kg: logged[at].whole_kg(),
-      net_kg: weighed.map(seen => seen.map(kgs => kgs[at])),
+    items: List.filled_by(replies.size, at => {
+      share_kg = shares_kg.map(all => all[at])
+      ListedLog {
+        log: format.Flat { value: replies[at] },
+        logged_kg: logged[at].whole_kg(),
+        net_kg: if shows_shares { some(share_kg) } else { none },
+      }
     }),
   }
 }

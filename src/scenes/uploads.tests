@@ -173,6 +173,10 @@ test "a file that's in the batch isn't taken again for another machine" with sce
     with_notes = with_columns(reds, "note", _ => "dry")
     annotated = upload(crew.operator, batch, "blue", with_notes, width_m: 10, delay_s: 0)
     expect is_refused_as_copy(annotated, "red")
+
+    // Green has a log for that time too, but the copy is what's reported.
+    clashing = upload(crew.operator, batch, "green", reds, width_m: 10, delay_s: 0)
+    expect is_refused_as_copy(clashing, "red")
     expect crew.shares(batch) == "927, 1113"
 
     crew.add_log(crew.open_batch(), "red", reds, width_m: 10, delay_s: 0)
