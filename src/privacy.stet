@@ -13,20 +13,24 @@ import ./routes/logs { Logs }
 import ./routes/tickets { Tickets }
 import ./state { State }
 
-pub type Route = batch | tickets
-pub data Get { route: Route, farm: Text, batch: Text }
+// The three routes, each of which sends just what its module's `shown_to` returns.
+type Route = batch | logs | tickets
+
+// Anyone's request about any batch.
+pub data Get { caller: SignedIn<Text>, farm: Text, batch: Text }
 
 type Outcome = batch(BatchReply) | logs(Logs) | tickets(Tickets) | refused(error.Error)
 
-fn reply_to(state: State, caller: SignedIn<Text>, get: Get) -> Outcome {
-  match get.route {
-    :batch => :batch(batches.shown_to(state, caller, get.farm, get.batch))
-    :tickets => :tickets(tickets.shown_to(state, caller, get.farm, get.batch))
+fn reply_to(state: State, route: Route, get: Get) -> Outcome {
+  match route {
+    :batch => :batch(batches.shown_to(state, get.caller, get.farm, get.batch))
+    :logs => :logs(logs.shown_to(state, get.caller, get.farm, get.batch))
+    :tickets => :tickets(tickets.shown_to(state, get.caller, get.farm, get.batch))
   }
 }
 
-fn outcome_of(state: State, caller: SignedIn<Text>, get: Get) -> Outcome {
-  reply_to(state, caller, get) catch refusal { :refused(refusal) }
+fn outcome_of(state: State, route: Route, get: Get) -> Outcome {
+  reply_to(state, route, get) catch refusal { :refused(refusal) }
 }
 
 // An accepted batch is reopened, and accepted again.
@@ -42,60 +46,62 @@ fn with_tickets(found: Batch, tickets: Map<Text, Ticket>) -> Batch {
   changed
 }
 
-// Gives a batch any other tickets, and if it's accepted, any other grid.
-fn reweigh(edit state: State, weigher: Viewer, id: Str, tickets: Map<Text, Ticket>, other: Grid) {
-  changed = with_tickets(batches.find(state, weigher, id), tickets)
-  batches.save(edit state, weigher, id, changed)
+// Someone gives one of their farm's batches any other tickets, and if it's accepted, any other
+// grid.
+pub data Reweighing { weigher: Viewer, batch: Text, tickets: Map<Text, Ticket>, grid: Grid }
+
+fn reweigh(edit state: State, change: Reweighing) {
+  Reweighing { weigher, batch, tickets, grid } = change
+  changed = with_tickets(batches.find(state, weigher, batch), tickets)
+  batches.save(edit state, weigher, batch, changed)
   if changed.is_accepted {
-    state.grids.put(weigher.key(id), Private(weigher.farm(), other))
+    state.grids.put(weigher.key(batch), Private(weigher.farm(), grid))
   }
 }
 
-// Whatever `weigher` does to a batch's tickets, a caller who doesn't manage that farm gets the same
-// reply or the same refusal as before.
-pub fn tickets_change_no_reply(
+// Whether a caller who doesn't manage the weigher's farm gets the same reply, or the same refusal,
+// after the change as before it.
+inline fn goes_unseen(
   edit state: State,
-  caller: SignedIn<Text>,
+  route: Route,
   get: Get,
-  weigher: Viewer,
-  batch: Str,
-  other_tickets: Map<Text, Ticket>,
-  other_grid: Grid,
+  change: Reweighing,
 ) -> ProofOnly<Bool> fails nothing {
-  claim result
-
+  weigher = change.weigher
   farm = weigher.open(state.farms.get(weigher.farm())) catch _ { return proof_only(true) }
-  if farm.people.get(caller.id) is some(:manager) { return proof_only(true) }
+  if farm.people.get(get.caller.id) is some(:manager) { return proof_only(true) }
 
-  before = outcome_of(state, caller, get)
-  reweigh(edit state, weigher, batch, other_tickets, other_grid) catch _ { return proof_only(true) }
-  after = outcome_of(state, caller, get)
-  prove if get.route is :batch { identical(before, after) }
+  before = outcome_of(state, route, get)
+  reweigh(edit state, change) catch _ { return proof_only(true) }
+  after = outcome_of(state, route, get)
   proof_only(identical(before, after))
 }
 
-fn list_of_logs(state: State, caller: SignedIn<Text>, farm: Str, batch: Str) -> Outcome {
-  :logs(logs.shown_to(state, caller, farm, batch) catch refusal { return :refused(refusal) })
+// Each route has a proof of its own, since one for all three is at the limit of the prover's
+// search. A new route needs one too.
+pub fn batch_hides_tickets(edit state: State, get: Get, change: Reweighing) -> ProofOnly<Bool>
+    fails nothing {
+  claim result
+
+  goes_unseen(edit state, :batch, get, change)
 }
 
-// The same for the list of any batch's logs, which takes too long to prove along with the others.
-pub fn tickets_change_no_list_of_logs(
+pub fn list_of_logs_hides_tickets(
   edit state: State,
-  caller: SignedIn<Text>,
-  listed_farm: Str,
-  listed_batch: Str,
-  weigher: Viewer,
-  batch: Str,
-  other_tickets: Map<Text, Ticket>,
-  other_grid: Grid,
+  get: Get,
+  change: Reweighing,
 ) -> ProofOnly<Bool> fails nothing {
   claim result
 
-  farm = weigher.open(state.farms.get(weigher.farm())) catch _ { return proof_only(true) }
-  if farm.people.get(caller.id) is some(:manager) { return proof_only(true) }
+  goes_unseen(edit state, :logs, get, change)
+}
 
-  before = list_of_logs(state, caller, listed_farm, listed_batch)
-  reweigh(edit state, weigher, batch, other_tickets, other_grid) catch _ { return proof_only(true) }
-  after = list_of_logs(state, caller, listed_farm, listed_batch)
-  proof_only(identical(before, after))
+pub fn list_of_tickets_hides_tickets(
+  edit state: State,
+  get: Get,
+  change: Reweighing,
+) -> ProofOnly<Bool> fails nothing {
+  claim result
+
+  goes_unseen(edit state, :tickets, get, change)
 }

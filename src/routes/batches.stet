@@ -96,6 +96,8 @@ fn show(caller: SignedIn<Text>, request: Request, farm: Str, batch: Str) -> Batc
   database.read(request, state => shown_to(state, caller, farm, batch))
 }
 
+// This is apart from its handler so that privacy.stet can prove that it hides the tickets. So the
+// handler mustn't add anything to it.
 pub fn shown_to(state: State, caller: SignedIn<Text>, farm: Str, batch: Str) -> BatchReply {
   viewer = access.viewer_for(state, caller, farm, :work)
   reply(viewer, batch, find(state, viewer, batch))

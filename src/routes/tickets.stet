@@ -105,6 +105,8 @@ fn list(caller: SignedIn<Text>, request: Request, farm: Str, batch: Str) -> Tick
   database.read(request, state => shown_to(state, caller, farm, batch))
 }
 
+// This is apart from its handler so that privacy.stet can prove that it hides the tickets. So the
+// handler mustn't add anything to it.
 pub fn shown_to(state: State, caller: SignedIn<Text>, farm: Str, batch: Str) -> Tickets {
   inputs = batches.find(state, access.viewer_for(state, caller, farm, :manage), batch).inputs
   items = inputs.tickets.map((number, ticket) => reply(number, ticket))
