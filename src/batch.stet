@@ -9,6 +9,7 @@ import ./harvest/ground { CellSize, WidthM }
 import ./harvest/scale { Moisture, Span, Ticket }
 import ./harvest/sensors { Machine }
 import ./harvest/track { DelaySeconds }
+import ./refusals
 
 const max_logs = 500
 const max_tickets = 2000
@@ -129,13 +130,7 @@ pub data Inputs {
 // both `log_exists`. A copy's comes first, since it names the machine that the file was sent for.
 pub fn Inputs.add_log(edit self, id: Str, take entry: LogEntry, original: LogEntry?) {
   // A copy would be paid for again, whatever machine it's put down to.
-  if original is some(copied) {
-    refusal = error.conflict("The batch already has that log.", code: "log_exists")
-    fail error.with_sentence(refusal, `The batch already has that log, from "{machine}".`, [
-      ("machine", copied.machine),
-    ])
-  }
-
+  if original is some(copied) { fail refusals.copied_log(copied.machine) }
   if @logs.any((_, other) => other.clashes_with(entry)) {
     fail error.conflict("That machine already has a log for that time.", code: "log_exists")
   }
@@ -173,10 +168,7 @@ pub fn Inputs.put_ticket(edit self, number: Str, ticket: Ticket) {
 
   if not @tickets.has(number) {
     if @tickets.keys().first_where(other => is_same_name(other, number)) is some(twin) {
-      refusal = error.conflict("The batch already has that ticket.", code: "ticket_exists")
-      fail error.with_sentence(refusal, `The batch already has that ticket, as "{number}".`, [
-        ("number", twin),
-      ])
+      fail refusals.ticket_exists(twin)
     }
 
     if @tickets.size >= max_tickets {
@@ -193,12 +185,7 @@ fn Inputs.check_span(self, number: Str, ticket: Ticket) {
   claim fails == @tickets.any((other, its) => other != number and spans_clash(its, ticket))
 
   for other, its in @tickets {
-    if other != number and spans_clash(its, ticket) {
-      refusal = error.conflict("That span overlaps another ticket's.", code: "span_overlaps")
-      fail error.with_sentence(refusal, `That span overlaps the one on ticket "{number}".`, [
-        ("number", other),
-      ])
-    }
+    if other != number and spans_clash(its, ticket) { fail refusals.span_overlaps(other) }
   }
 }
 
@@ -216,21 +203,9 @@ pub fn Inputs.machines(self, readings: [Reading]) -> List<Machine> {
 fn Inputs.corrections(self, readings: [Reading]) -> Map<Int, F64> {
   sensors.corrections(@machines(readings)) catch e {
     fail match e {
-      :empty_span(number) => error.with_sentence(
-        error.conflict("A span has no logged grain.", code: "empty_span"),
-        `The span on ticket "{number}" has no logged grain. Check its machine and its times.`,
-        [("number", number)],
-      )
-      :broken_span(number) => error.with_sentence(
-        error.conflict("A span's log has lost too many rows.", code: "broken_span"),
-        `The log lost too many rows in the span on ticket "{number}". Enter it with no span, or weigh another load.`,
-        [("number", number)],
-      )
-      :bad_factor(machine) => error.with_sentence(
-        error.conflict("A machine's factor is under 0.5 or over 2.", code: "bad_factor"),
-        `The factor for "{machine}" is under 0.5 or over 2. A time may be wrong, or tickets missing.`,
-        [("machine", machine)],
-      )
+      :empty_span(number) => refusals.empty_span(number)
+      :broken_span(number) => refusals.broken_span(number)
+      :bad_factor(machine) => refusals.bad_factor(machine)
     }
   }
 }

@@ -10,11 +10,11 @@ import /src/harvest/grid { Cell, Grid }
 import /src/harvest/ground { CellSize }
 import /src/harvest/plane { Plane, Point }
 import /src/harvest/scale { Percent }
+import /src/refusals
 import /src/state { database }
 import ./batches
 import ./loading
 import ./paging { Span }
-import ./refusals
 import ./rounding { rounded }
 
 pub fn add_routes(edit router: http.Router<Text>) {

@@ -18,10 +18,10 @@ import /src/harvest/plane { Plane }
 import /src/harvest/scale { Ticket }
 import /src/harvest/shares
 import /src/harvest/track { DelaySeconds }
+import /src/refusals
 import /src/state { database, State }
 import ./batches
 import ./loading { StoredSamples }
-import ./refusals
 
 pub fn add_routes(edit router: http.Router<Text>) {
   router.with(http.Options { max_body: 20 << 20, cpu: 5s }, group => {

@@ -6,9 +6,9 @@ import server/verbs { Verbs }
 import /src/access
 import /src/farm { Name }
 import /src/harvest/scale { Moisture, NetKilograms, Span, Ticket }
+import /src/refusals
 import /src/state { database, State }
 import ./batches
-import ./refusals
 
 pub fn add_routes(edit router: http.Router<Text>) {
   router.with_errors(refusals.with_values_filled_in, group => {
