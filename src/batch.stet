@@ -10,6 +10,7 @@ import ./harvest/scale { Moisture, Span, Ticket }
 import ./harvest/sensors { Machine }
 import ./harvest/track { DelaySeconds }
 import ./refusals
+import ./spelling
 
 const max_logs = 500
 const max_tickets = 2000
@@ -72,10 +73,8 @@ fn LogEntry.check_numbers(self, numbers: [Int]) {
   }
 }
 
-fn is_same_name(a: Str, b: Str) -> Bool { a.trim().equals_no_case_ascii(b.trim()) }
-
 fn LogEntry.clashes_with(self, other: LogEntry) -> Bool {
-  is_same_name(@machine, other.machine)
+  spelling.is_same(@machine, other.machine)
     and @starts.seconds() <= other.ends.seconds()
     and other.starts.seconds() <= @ends.seconds()
 }
@@ -93,7 +92,7 @@ pub fn spans_clash(one: Ticket, other: Ticket) -> Bool {
   a.from < b.to
     and b.from < a.to
     and (a.from != b.from or a.to != b.to)
-    and is_same_name(a.machine, b.machine)
+    and spelling.is_same(a.machine, b.machine)
 }
 
 spec fn holds(span: Span, machine: Str, time: Moment) -> Bool {
@@ -167,7 +166,7 @@ pub fn Inputs.put_ticket(edit self, number: Str, ticket: Ticket) {
   }
 
   if not @tickets.has(number) {
-    if @tickets.keys().first_where(other => is_same_name(other, number)) is some(twin) {
+    if @tickets.keys().first_where(other => spelling.is_same(other, number)) is some(twin) {
       fail refusals.ticket_exists(twin)
     }
 

@@ -7,6 +7,7 @@ import ./farm { Farm, Field }
 import ./harvest/grid { Grid }
 import ./harvest/log_file { Sample }
 import ./rules
+import ./spelling
 
 pub type Farms = store.Table<Text, Private<Farm>, store.InMemory, FarmIndexes>
 
@@ -44,7 +45,7 @@ pub BatchIndexes is store.Indexes<(Text, Text), Private<Batch>> {
     @field.add(batch.field)
 
     // Overlaps are only found within a batch, so a second one could count the same ground again.
-    @season.add_unique((batch.field, batch.season.trim().lower_ascii()))
+    @season.add_unique((batch.field, spelling.key_of(batch.season)))
   }
 }
 

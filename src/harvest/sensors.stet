@@ -3,6 +3,7 @@
 // The factors here are floats, which the preview shows, the grid uses and the refusals go by.
 // shares.stet works them out again exactly, since a float's error could give a kilogram to the
 // wrong log. So a change to a factor here needs the same change there, and in both slow models.
+import /src/spelling
 import ./cleaning { Reading }
 import ./grain { Logged }
 import ./scale { Ticket }
@@ -48,13 +49,13 @@ pub fn calibrate(names: [Text], tickets: Map<Text, Ticket>, readings: [Reading])
 fn machines_in(names: [Text], tickets: Map<Text, Ticket>) -> List<Machine> {
   var by_name = Map<Text, Machine>()
   for run, name in names {
-    by_name.get_or_insert(name.trim().lower_ascii(), Machine { name }).runs.push(run)
+    by_name.get_or_insert(spelling.key_of(name), Machine { name }).runs.push(run)
   }
 
   for number, ticket in tickets {
     span = ticket.span else continue
     edit machine =
-      by_name.get_or_insert(span.machine.trim().lower_ascii(), Machine { name: span.machine })
+      by_name.get_or_insert(spelling.key_of(span.machine), Machine { name: span.machine })
     machine.weigh(WeighedSpan { from: span.from, to: span.to, number, net_kg: ticket.net_kg })
   }
 
