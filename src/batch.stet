@@ -2,13 +2,14 @@
 import error
 import json { Json }
 import server/store
+import ./batch/log_entry { LogEntry }
+import ./batch/spans { spans_clash }
 import ./farm { Name }
 import ./harvest/cleaning { Filters, Reading }
 import ./harvest/grid { Grid }
-import ./harvest/ground { CellSize, WidthM }
-import ./harvest/scale { Moisture, Span, Ticket }
+import ./harvest/ground { CellSize }
+import ./harvest/scale { Moisture, Ticket }
 import ./harvest/sensors { Machine }
-import ./harvest/track { DelaySeconds }
 import ./refusals
 import ./spelling
 
@@ -23,99 +24,6 @@ pub data Settings is Json {
   standard_moisture_percent: Moisture,
   cell_size_m: CellSize = 10,
   filters: Filters = Filters {},
-}
-
-// A log, apart from its samples, which are large and never change.
-pub data LogEntry {
-  machine: Name,
-  width_m: WidthM,
-  delay_s: DelaySeconds,
-  uploaded_by: Text,
-  starts: Moment,
-  ends: Moment,
-  readings: Size,
-  restored: Set<Int> = Set(),  // the numbers of readings, which count from 1
-}
-
-// Any reading can be restored, and is then used whatever the filters say, now or later.
-pub fn LogEntry.restore(edit self, numbers: [Int]) {
-  claim succeeds == numbers.all(number => 1 <= number <= @readings)
-  claim identical(self, LogEntry { ..old self, restored: @restored })
-  claim every number: Int {
-    @restored.has(number) == ((old @restored).has(number) or (succeeds and numbers.has(number)))
-  }
-
-  @check_numbers(numbers)
-  @restored.extend(numbers)
-}
-
-// Leaves these readings to the filters again.
-pub fn LogEntry.unrestore(edit self, numbers: [Int]) {
-  claim succeeds == numbers.all(number => 1 <= number <= @readings)
-  claim identical(self, LogEntry { ..old self, restored: @restored })
-  claim every number: Int {
-    @restored.has(number) == ((old @restored).has(number) and (fails or not numbers.has(number)))
-  }
-
-  @check_numbers(numbers)
-  for at, number in numbers {
-    invariant every other: Int {
-      @restored.has(other) == ((old @restored).has(other) and not numbers[..at].has(other))
-    }
-
-    _ = @restored.swap_remove(number)
-  }
-}
-
-fn LogEntry.check_numbers(self, numbers: [Int]) {
-  if numbers.any(number => number < 1 or number > @readings) {
-    fail error.bad_request("That log's readings are numbered from 1 to {@readings}.")
-  }
-}
-
-fn LogEntry.clashes_with(self, other: LogEntry) -> Bool {
-  spelling.is_same(@machine, other.machine)
-    and @starts.seconds() <= other.ends.seconds()
-    and other.starts.seconds() <= @ends.seconds()
-}
-
-// This spares reading the samples of a log that can't be a copy.
-pub fn LogEntry.may_be_copy_of(self, other: LogEntry) -> Bool {
-  @readings == other.readings
-    and @starts.seconds() == other.starts.seconds()
-    and @ends.seconds() == other.ends.seconds()
-}
-
-// Tickets with the same two instants share one span, so those don't clash.
-pub fn spans_clash(one: Ticket, other: Ticket) -> Bool {
-  (some(a), some(b)) = (one.span, other.span) else return false
-  a.from < b.to
-    and b.from < a.to
-    and (a.from != b.from or a.to != b.to)
-    and spelling.is_same(a.machine, b.machine)
-}
-
-spec fn holds(span: Span, machine: Str, time: Moment) -> Bool {
-  span.machine.trim().equals_no_case_ascii(machine.trim()) and span.from <= time < span.to
-}
-
-// Two tickets clash just if some moment of a machine's work could be weighed in two different
-// spans.
-pub proof fn clash_is_weighing_twice(one: Ticket, other: Ticket, machine: Str, time: Moment) {
-  claim if one.span is some(a)
-      and other.span is some(b)
-      and holds(a, machine, time)
-      and holds(b, machine, time) {
-    spans_clash(one, other) or (a.from == b.from and a.to == b.to)
-  }
-
-  claim if spans_clash(one, other) {
-    one.span is some(a)
-      and other.span is some(b)
-      and (a.from != b.from or a.to != b.to)
-      and holds(a, a.machine, max(a.from, b.from))
-      and holds(b, a.machine, max(a.from, b.from))
-  }
 }
 
 // Everything that a preview and a grid are worked out from. Logs are in the order of their upload.

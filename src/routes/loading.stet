@@ -2,7 +2,8 @@
 import server/http
 import server/private_rows { Private }
 import /src/access { Viewer }
-import /src/batch { Batch, LogEntry }
+import /src/batch { Batch }
+import /src/batch/log_entry { LogEntry }
 import /src/harvest/cleaning { Reading, Run }
 import /src/harvest/log_file { Sample }
 import /src/harvest/plane { Plane }

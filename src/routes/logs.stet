@@ -8,7 +8,7 @@ import server/private_rows { Private }
 import server/saved_state { Tx }
 import server/verbs { Verbs }
 import /src/access { Viewer }
-import /src/batch { LogEntry }
+import /src/batch/log_entry { LogEntry }
 import /src/farm { Name }
 import /src/harvest/cleaning
 import /src/harvest/grain
