@@ -45,7 +45,7 @@ pub fn Preview.new(batch: Batch, readings: [Reading]) -> Preview {
   claim result.filters.sum(effect => effect.discarded) == result.discarded
   claim result.filters.sum(effect => effect.restored) == result.restored
 
-  // This is the area that the grid will have, by the claim on `Inputs.grid_from`.
+  // This is the area that the grid will have, by the claim on `draft.grid_from`.
   claim if result.harvested_area_m2 is some(area) {
     area == SpecSet.of(readings.flat_map(grid.harvested_by)).size()
   }

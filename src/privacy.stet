@@ -5,7 +5,8 @@ import error
 import server/http { SignedIn }
 import server/private_rows { Private }
 import ./access { Viewer }
-import ./batch { Batch, Inputs }
+import ./batch { Batch }
+import ./batch/inputs { Inputs }
 import ./harvest/grid { Grid }
 import ./harvest/scale { Ticket }
 import ./routes/batches { BatchReply }

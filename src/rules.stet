@@ -4,7 +4,8 @@
 // which are also proved for every route.
 import server/private_rows { Private }
 import server/saved_state { Tx }
-import ./batch { Batch, Inputs }
+import ./batch { Batch }
+import ./batch/inputs { Inputs }
 import ./batch/spans { spans_clash }
 import ./farm { Farm, Role }
 import ./state { State }

@@ -1,6 +1,7 @@
 // These tests break each rule on purpose. The routes never do, so nothing else
 // would notice if a rule were weakened or removed.
-import ./batch { Batch, Inputs, Settings }
+import ./batch { Batch }
+import ./batch/inputs { Inputs, Settings }
 import ./batch/log_entry { LogEntry }
 import ./farm { Field }
 import ./harvest/cleaning

@@ -6,6 +6,7 @@ import server/private_rows { Private }
 import server/verbs { Verbs }
 import /src/access
 import /src/batch { changed_since_preview }
+import /src/batch/draft { Draft }
 import /src/harvest/grid { Cell, Grid }
 import /src/harvest/ground { CellSize }
 import /src/harvest/plane { Plane, Point }
@@ -45,7 +46,7 @@ fn accept(
     viewer = access.viewer_for(state, caller, farm, :manage)
     if not batches.find(state, viewer, batch).is_open_at(approval.revision) { return none }
     cleaned = loading.clean(state, viewer, batch)
-    some(cleaned.batch.inputs.draft_from(cleaned.readings))
+    some(Draft(cleaned.batch.inputs, cleaned.readings))
   })
 
   database.write(request, caller, (state, tx) => {

@@ -5,7 +5,8 @@ import server/http { Created, Reply, Request, Response, SignedIn }
 import server/private_rows { Private }
 import server/verbs { Verbs }
 import /src/access { Viewer }
-import /src/batch { Batch, Inputs, Settings }
+import /src/batch { Batch }
+import /src/batch/inputs { Inputs, Settings }
 import /src/farm { Name }
 import /src/state { database, State }
 import ./paging { Page, Wanted }

@@ -1,3 +1,5 @@
+import /src/farm { Name }
+
 fn empty_inputs() -> Inputs {
   Inputs { settings: Settings { standard_moisture_percent: 14 } }
 }
