@@ -25,7 +25,9 @@ pub type Degrees = F64 where 0.0 <= it <= 180.0
 pub type OverlapPercent = Int where 0 <= it <= 100
 pub type TrimSeconds = Int where 0 <= it <= 60
 pub type Speed = F64 where 0.0 <= it <= 15.0
-pub type Factor = F64 where 1.0 <= it <= 1000.0
+
+// How many times above or below the median a yield has to be, to be an outlier.
+pub type OutlierRatio = F64 where 1.0 <= it <= 1000.0
 
 pub data Filters is Json {
   max_turn_degrees: Degrees = 20.0,
@@ -35,7 +37,7 @@ pub data Filters is Json {
   pass_end_s: TrimSeconds = 2,
   min_speed_m_s: Speed = 0.5,
   max_speed_m_s: Speed = 4.0,
-  outlier_factor: Factor = 3.0,
+  outlier_factor: OutlierRatio = 3.0,
 }
 
 // One machine's log. `restored` has the numbers of readings, which count from 1.
@@ -240,12 +242,12 @@ fn median_yield(readings: [Reading]) -> F64? {
   yields.get(yields.size / 2)
 }
 
-fn mark_outliers(edit readings: [Reading], median: F64, factor: Factor) {
+fn mark_outliers(edit readings: [Reading], median: F64, ratio: OutlierRatio) {
   claim keeps_labels(readings, old readings)
 
   for edit reading in readings {
     if reading.reason is none and reading.kg_per_m2() is some(found) {
-      if found > median * factor or found * factor < median { reading.reason = :outlier }
+      if found > median * ratio or found * ratio < median { reading.reason = :outlier }
     }
   }
 }

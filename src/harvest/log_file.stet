@@ -1,4 +1,5 @@
-// Reads a combine's log, which is a CSV file with a row for each second.
+// Reads a combine's log, which is a CSV file with at most one row for each second. A logger may
+// write less often, and may lose rows.
 import csv
 import error
 

@@ -62,7 +62,8 @@ fn any_harvest(edit rng: random.Rng) -> Harvest {
   Harvest { logs, runs, readings: cleaning.clean(runs, drive.field(), Filters {}), tickets }
 }
 
-// What follows is a slow model, from the ticket's words.
+// What follows is a slow model of the rules in README.md and NOTES.md. It's kept apart from the
+// code that it checks.
 fn id_of(name: Str) -> Int {
   machine_of[spellings.find_where(it => it == name) else panic("it's listed")]
 }

@@ -130,7 +130,8 @@ fn any_harvest(edit rng: random.Rng) -> Harvest {
   Harvest { names, runs, tickets }
 }
 
-// What follows is a slow model in fractions, from the ticket's words.
+// What follows is a slow model in fractions, of the rules in README.md and NOTES.md. It's kept
+// apart from the code that it checks.
 data Fraction { top: Integer, bottom: Integer }
 
 fn fraction(top: Int, bottom: Int = 1) -> Fraction {

@@ -1,4 +1,5 @@
-// Follows one combine: how it moved in each second, and which grain it cut then.
+// Follows one combine: how it moved from each row of its log to the next, and which grain it cut
+// then.
 import ./log_file { Sample }
 import ./plane { Plane, Point }
 

@@ -15,7 +15,7 @@ import /src/refusals
 import /src/state { database }
 import ./batches
 import ./loading
-import ./paging { Span }
+import ./paging { WantedRange }
 import ./rounding { rounded }
 
 pub fn add_routes(edit router: http.Router<Text>) {
@@ -128,7 +128,7 @@ fn show_grid(
   request: Request,
   farm: Str,
   batch: Str,
-  span: Span,
+  wanted: WantedRange,
 ) -> GridReply {
   database.read(request, state => {
     viewer = access.viewer_for(state, caller, farm, :manage)
@@ -144,8 +144,8 @@ fn show_grid(
       harvested_area_m2: grid.area_m2(),
       kg_per_ha: per_hectare(grid.total_kg(), grid.area_m2()),
       total_cells: grid.cells.size,
-      cells: span.of(grid.cells).map(cell => cell_reply(cell, grid.cell_size, plane)),
-      next: span.next(grid.cells.size),
+      cells: wanted.of(grid.cells).map(cell => cell_reply(cell, grid.cell_size, plane)),
+      next: wanted.next(grid.cells.size),
     }
   })
 }

@@ -15,13 +15,15 @@ pub fn Page.new<T: Owned>(take page: store.Page<T>) -> Page<T> {
   Page { items: take page.items, next: take page.next }
 }
 
-pub type SpanSize = Int where 1 <= it <= 50_000
+pub type RangeSize = Int where 1 <= it <= 50_000
 
 // A page of readings or cells, which go by their position in the list.
-pub data Span is http.Query { from: Size = 0, limit: SpanSize = 1000 }
+pub data WantedRange is http.Query { from: Size = 0, limit: RangeSize = 1000 }
 
-pub fn Span.of<T>(self, items: [T]) -> [T] { items[min(@from, items.size)..].first_items(@limit) }
+pub fn WantedRange.of<T>(self, items: [T]) -> [T] {
+  items[min(@from, items.size)..].first_items(@limit)
+}
 
-pub fn Span.next(self, total: Size) -> Int? {
+pub fn WantedRange.next(self, total: Size) -> Int? {
   if @from + @limit < total { @from + @limit } else { none }
 }

@@ -9,7 +9,7 @@ import /src/harvest/plane { Plane }
 import /src/preview { Preview }
 import /src/state { database }
 import ./loading
-import ./paging { Span }
+import ./paging { WantedRange }
 import ./rounding { rounded }
 
 pub fn add_routes(edit router: http.Router<Text>) {
@@ -71,7 +71,7 @@ fn list_readings(
   farm: Str,
   batch: Str,
   search: Search,
-  span: Span,
+  wanted: WantedRange,
 ) -> Readings {
   database.read(request, state => {
     cleaned = loading.clean(state, access.viewer_for(state, caller, farm, :manage), batch)
@@ -86,8 +86,8 @@ fn list_readings(
     Readings {
       revision: cleaned.batch.revision,
       total: found.size,
-      items: span.of(found).map(reading => reply(reading, logs[reading.run], cleaned.plane)),
-      next: span.next(found.size),
+      items: wanted.of(found).map(reading => reply(reading, logs[reading.run], cleaned.plane)),
+      next: wanted.next(found.size),
     }
   })
 }
