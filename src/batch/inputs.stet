@@ -30,15 +30,27 @@ pub data Inputs {
   tickets: Map<Text, Ticket> = Map(),
 }
 
-// `original` is the log here that has the same samples, if there is one. The first two refusals are
-// both `log_exists`. A copy's comes first, since it names the machine that the file was sent for.
-pub fn Inputs.add_log(edit self, id: Str, take entry: LogEntry, original: LogEntry?) {
+// These are the two causes of `log_exists`. A copy comes first, since its refusal names the machine
+// that the file was sent for. `has_same_samples` is given the id of a log that's here.
+pub fn Inputs.check_log_is_new(
+  self,
+  entry: LogEntry,
+  has_same_samples: fn(Str) -> Bool fails error.Error,
+) {
   // A copy would be paid for again, whatever machine it's put down to.
-  if original is some(copied) { fail refusals.copied_log(copied.machine) }
+  for id, other in @logs {
+    if entry.may_be_copy_of(other) and has_same_samples(id) {
+      fail refusals.copied_log(other.machine)
+    }
+  }
+
   if @logs.any((_, other) => other.clashes_with(entry)) {
     fail error.conflict("That machine already has a log for that time.", code: "log_exists")
   }
+}
 
+// The log has to have passed `check_log_is_new`.
+pub fn Inputs.add_log(edit self, id: Str, take entry: LogEntry) {
   if @logs.size >= max_logs
       or @logs.values().sum(other => other.readings) + entry.readings > max_readings {
     fail error.conflict(

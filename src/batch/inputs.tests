@@ -12,14 +12,8 @@ fn log_of(machine: Name, readings: Size) -> LogEntry {
 test "a batch takes 500 logs, or 500,000 readings" {
   (logs, readings) = each((500, 1), (5, 100_000))
   var inputs = empty_inputs()
-  for at in 0..logs {
-    inputs.add_log("{at}", log_of("machine {at}", readings), original: none)
-  }
-
-  expect inputs.add_log("more", log_of("another", 1), original: none) fails error.Error {
-    status: 409,
-    ..,
-  }
+  for at in 0..logs { inputs.add_log("{at}", log_of("machine {at}", readings)) }
+  expect inputs.add_log("more", log_of("another", 1)) fails error.Error { status: 409, .. }
 }
 
 test "a batch takes 2,000 tickets, and they can still be corrected" {

@@ -48,12 +48,12 @@ pub fn open(viewer: Viewer, stored: StoredSamples) -> List<Sample> {
   viewer.open(stored)
 }
 
+// No reading in these is restored, since that makes no difference to a log's grain or its share.
 pub fn runs_of(viewer: Viewer, logs: [LogEntry], samples: [StoredSamples]) -> List<Run> {
   List.filled_by(logs.size, at => Run {
     samples: open(viewer, samples[at]),
     width: logs[at].width_m,
     delay: logs[at].delay_s,
-    restored: logs[at].restored,
   })
 }
 
@@ -64,6 +64,8 @@ pub fn clean(state: State, viewer: Viewer, id: Str) -> Cleaned {
   batch = batches.find(state, viewer, id)
   plane = plane_of(state, viewer, batch)
   logs = batch.inputs.logs
-  runs = runs_of(viewer, logs.values(), fetch_all(state, viewer.farm(), id, logs))
+  entries = logs.values()
+  var runs = runs_of(viewer, entries, fetch_all(state, viewer.farm(), id, logs))
+  for at, edit run in runs { run.restored = entries[at].restored }
   Cleaned { readings: cleaning.clean(runs, plane, batch.inputs.settings.filters), batch, plane }
 }

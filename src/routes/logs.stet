@@ -13,7 +13,7 @@ import /src/farm { Name }
 import /src/harvest/cleaning
 import /src/harvest/grain
 import /src/harvest/ground { WidthM }
-import /src/harvest/log_file { Sample }
+import /src/harvest/log_file
 import /src/harvest/plane { Plane }
 import /src/harvest/scale { Ticket }
 import /src/harvest/shares
@@ -112,28 +112,14 @@ fn upload(
       readings: samples.size,
     }
 
-    original = find_original(state, viewer, batch, entry, samples)
-    _ = batches.revise(edit state, viewer, batch, inputs => inputs.add_log(id, entry, original))
+    batches.find(state, viewer, batch).inputs.check_log_is_new(entry, other => {
+      log_file.is_copy(samples, loading.open(viewer, loading.fetch(state, (farm, batch, other))))
+    })
+
+    _ = batches.revise(edit state, viewer, batch, inputs => inputs.add_log(id, entry))
     state.samples.insert((farm, batch, id), Private(farm, samples))
     Created(reply(id, entry)).respond()
   })
-}
-
-// Returns the batch's first log that has these same samples.
-fn find_original(
-  state: State,
-  viewer: Viewer,
-  batch: Str,
-  entry: LogEntry,
-  samples: [Sample],
-) -> LogEntry? {
-  for log, other in batches.find(state, viewer, batch).inputs.logs {
-    if not entry.may_be_copy_of(other) { continue }
-    stored = loading.fetch(state, (viewer.farm(), batch, log))
-    if log_file.is_copy(samples, loading.open(viewer, stored)) { return other }
-  }
-
-  none
 }
 
 pub data ListedLog is Json {
