@@ -27,7 +27,7 @@ These add to what SPEC.md and README.md say.
   spaces around them.
 - An invitation works once, for a week. All of a farm's invitations end when anyone leaves it. To change
   someone's role, remove them and invite them again.
-- A field has only one batch for each season.
+- A field has only one batch for each season, and can't be removed while it has any.
 - A batch can't be accepted without a ticket, or without grain in a used reading. Reopening it withdraws its
   grid, and it can't be removed while it's accepted.
 - A log has at most 100,000 readings and 20 MiB. A batch has 500 logs, 500,000 readings and 2,000 tickets, and
