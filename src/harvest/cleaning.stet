@@ -133,9 +133,9 @@ pub fn unjudged(runs: [Run], field: Plane) -> List<Reading> {
   var readings = List<Reading>()
   readings.reserve(runs.sum(run => run.samples.size))
   for at, run in runs {
-    invariant has_labels(readings, labels_of(runs[..at]))
-
     for index, step in track.follow(run.samples, field, run.delay) {
+      // So far there is a reading for each sample of the earlier runs, and for this run's first
+      // few.
       invariant has_labels(readings, labels_of(runs[..at]) + labels_of_run(at, run)[..index])
 
       readings.push(Reading {
